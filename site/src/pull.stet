@@ -1,0 +1,34 @@
+// How a farm misleads the eye.
+//
+// The eye draws an arrow from the turbines that started early to those that started late. On a
+// round farm of equal machines, that's the wind. On a long farm it swings toward the farm's length,
+// since that's where the early and the late ones are furthest apart.
+import ./compass { Bearing, Turn }
+import ./farm { Farm }
+import ./turbine { Turbine }
+
+// `shape` turns the true wind to where the layout alone makes it seem, and `weight` is the further
+// turn that the delays add.
+pub data Pull { shape: Turn, weight: Turn }
+
+pub fn pull_of(farm: Farm) -> Pull {
+  by_shape = early_to_late(farm.seen, turbine => farm.front.reaches(turbine.spot))
+  by_starts = early_to_late(farm.seen, turbine => turbine.start(farm.front))
+  Pull {
+    shape: compass.turn_between(farm.front.bearing(), by_shape),
+    weight: compass.turn_between(by_shape, by_starts),
+  }
+}
+
+// Each turbine draws the arrow toward itself by how much later than average it is.
+fn early_to_late(turbines: [Turbine], time_of: fn(Turbine) -> Int) -> Bearing {
+  total = turbines.sum(turbine => time_of(turbine))
+  var east = 0, south = 0
+  for turbine in turbines {
+    lateness = time_of(turbine) * turbines.size - total
+    east += lateness * turbine.spot.x
+    south += lateness * turbine.spot.y
+  }
+
+  compass.source_of(F64(east), F64(south))
+}
