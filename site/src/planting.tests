@@ -1,0 +1,61 @@
+// Fits a front to just what a player is shown: the places, the delays, and the starts in tenths of
+// a second. It's a plain least-squares fit, which shares nothing with the code that plants.
+fn fit_front(farm: Farm) -> (F64, F64) {
+  count = F64(farm.seen.size)
+  middle_x = F64(farm.seen.sum(turbine => turbine.spot.x)) / count
+  middle_y = F64(farm.seen.sum(turbine => turbine.spot.y)) / count
+  zero = farm.seen.map(turbine => turbine.start(farm.front)).min() else 0
+  var xx = 0.0, xy = 0.0, yy = 0.0, xt = 0.0, yt = 0.0
+  for turbine in farm.seen {
+    shown = (F64(turbine.start(farm.front) - zero) / 1e6).round_to(1)
+    time = shown - F64(turbine.weight.delay) / 1e6
+    (x, y) = (F64(turbine.spot.x) - middle_x, F64(turbine.spot.y) - middle_y)
+    (xx, xy, yy) = (xx + x * x, xy + x * y, yy + y * y)
+    (xt, yt) = (xt + x * time, yt + y * time)
+  }
+
+  determinant = xx * yy - xy * xy
+  ((yy * xt - xy * yt) / determinant, (xx * yt - xy * xt) / determinant)
+}
+
+fn expect_solvable(farm: Farm) {
+  (east, south) = fit_front(farm)
+  expect compass.turn_between(farm.front.bearing(), compass.source_of(east, south)).abs() <= 3
+  predicted = farm.hidden.min_by(
+    turbine => east * F64(turbine.spot.x)
+      + south * F64(turbine.spot.y)
+      + F64(turbine.weight.delay) / 1e6
+  )
+  expect predicted == farm.hidden[farm.first]
+}
+
+test "every farm of every walk gets planted, and can be solved from what's shown" {
+  set_time_limit(120s)
+  hillside = each(Hillside.all)
+  for number in 1..=walk_count { expect_solvable(plant(number, hillside)) }
+}
+
+test "a farm suits its hillside" (number: WalkNumber, hillside: Hillside) {
+  farm = plant(number, hillside)
+  expect farm.seen.size == hillside.seen_count and farm.hidden.size == hillside.hidden_count
+  expect farm.seen.any(turbine => turbine.weight == :heavy) == hillside.has_heavy
+  shape = pull.pull_of(farm).shape.abs()
+  expect if hillside.is_lopsided() { 18 <= shape < 90 } else { shape < 9 }
+}
+
+test "no two turbines crowd each other" (number: WalkNumber, hillside: Hillside) {
+  farm = plant(number, hillside)
+  spots = farm.seen.map(turbine => turbine.spot) + farm.hidden.map(turbine => turbine.spot)
+  for i, a in spots {
+    for b in spots[..i] { expect (a.x - b.x).abs() >= 112 or (a.y - b.y).abs() >= 132 }
+  }
+}
+
+test "winds come from all round, and every letter gets its share of wins" {
+  farms = List.filled_by(800, i => plant(i + 1, :spur))
+  for eighth in 0..8 {
+    expect farms.count(farm => farm.front.bearing() / 45 == eighth) > 60
+  }
+
+  for letter in 0..4 { expect farms.count(farm => farm.first == letter) > 100 }
+}
