@@ -1,0 +1,132 @@
+// One visit to a hillside: watching, answering and the replay, with the clock that runs them.
+import ./compass { Bearing }
+import ./farm { Farm }
+import ./front { second }
+import ./ground { Spot }
+import ./score { Guess, Pick }
+import ./turbine { Turbine }
+
+// How long the hillside stays still before the first turbine starts.
+const hush = 1_500_000
+
+pub type Phase = still | watching | answering | revealed(Guess)
+
+pub type Round {
+  pub readonly farm: Farm,
+  pub readonly phase: Phase,
+  pub readonly clock: Int,
+  pub readonly is_playing: Bool = false,
+  pub readonly arrow: Bearing? = none,
+  pub readonly pick: Pick? = none,
+}
+  // However the clock is played or dragged, it can't pass the pause until the answer is in.
+  claim @phase is :revealed(_) or @clock <= @farm.pause
+
+pub fn Round.new(take farm: Farm) -> Round {
+  clock = first_start(farm) - hush
+  Round { farm, phase: :still, clock }
+}
+
+pub fn Round.replay(take farm: Farm, guess: Guess) -> Round {
+  claim result.phase == :revealed(guess) and result.farm == farm
+
+  clock = front_arrives(farm)
+  Round {
+    farm,
+    phase: :revealed(guess),
+    clock,
+    is_playing: true,
+    arrow: guess.bearing,
+    pick: guess.pick,
+  }
+}
+
+pub fn Round.is_revealed(self) -> Bool { @phase is :revealed(_) }
+
+pub fn Round.is_turning(self, turbine: Turbine) -> Bool {
+  claim result == (@clock >= @farm.front.reaches(turbine.spot) + turbine.weight.delay)
+
+  turbine.start(@farm.front) <= @clock
+}
+
+pub proof fn fog_keeps_its_secret(round: Round) {
+  require not round.is_revealed()
+  claim every turbine in round.farm.hidden { not round.is_turning(turbine) }
+}
+
+// The page counts its seconds from here, since any other zero would say something about the front.
+pub fn first_start(farm: Farm) -> Int {
+  claim result <= farm.pause
+
+  first = farm.seen.min_by(turbine => turbine.start(farm.front)) else panic("no turbine is in view")
+  first.start(farm.front)
+}
+
+// When the front first touches the map, which is at the corner that faces it.
+fn front_arrives(farm: Farm) -> Int {
+  farm.front.reaches(Spot {
+    x: if farm.front.east < 0 { ground.width } else { 0 },
+    y: if farm.front.south < 0 { ground.depth } else { 0 },
+  })
+}
+
+pub fn Round.opening(self) -> Int {
+  if @is_revealed() { front_arrives(@farm) } else { first_start(@farm) - hush }
+}
+
+pub fn Round.closing(self) -> Int {
+  if not @is_revealed() { return @farm.pause }
+  last = @farm.hidden.map(turbine => turbine.start(@farm.front)).max() else @farm.pause
+  last + second / 2
+}
+
+// Carries on from where the clock is, or from the opening if it has run out.
+pub fn Round.play(edit self) {
+  if @phase == :still { @phase = :watching }
+  if @clock >= @closing() { @clock = @opening() }
+  @is_playing = true
+}
+
+pub fn Round.stop(edit self) { @is_playing = false }
+
+pub fn Round.advance(edit self, elapsed: Int) {
+  if @is_playing { @move_clock(@clock + elapsed) }
+}
+
+pub fn Round.seek(edit self, time: Int) {
+  if @phase == :still { return }
+  @is_playing = false
+  @move_clock(time)
+}
+
+fn Round.move_clock(edit self, time: Int) {
+  closing = @closing()
+  @clock = min(max(time, @opening()), closing)
+  if @clock < closing { return }
+  @is_playing = false
+  if @phase == :watching { @phase = :answering }
+}
+
+pub fn Round.aim(edit self, bearing: Bearing) {
+  if @phase == :answering { @arrow = bearing }
+}
+
+pub fn Round.choose(edit self, pick: Pick) {
+  if @phase == :answering and pick < @farm.hidden.size { @pick = pick }
+}
+
+// Locks in the answer and starts the replay, if both halves of it have been given.
+pub fn Round.reveal_front(edit self) -> Guess? {
+  claim (result is not none)
+    == old (@phase == :answering and @arrow is not none and @pick is not none)
+  claim if result is some(guess) {
+    @phase == :revealed(guess) and guess.bearing == old @arrow and guess.pick == old @pick
+  }
+
+  claim if result is none { identical(self, old self) }
+
+  if @phase != :answering { return none }
+  guess = Guess { bearing: try @arrow, pick: try @pick }
+  self = Round.replay(@farm, guess)
+  guess
+}
