@@ -1,0 +1,3 @@
+.scene { position: relative; overflow: hidden; user-select: none; -webkit-user-select: none }
+svg { position: absolute; inset: 0; width: 100%; height: 100%; max-width: none }
+.land { will-change: transform }
