@@ -39,12 +39,20 @@ pub fn plant(number: WalkNumber, hillside: Hillside) -> Farm {
   var rng = random.stream(number, Int(hillside))
 
   // The wind is chosen once, or those that are easy to lay out would come up more often.
-  bearing = rng.below(360)
+  bearing = wind_on(number, hillside)
   pace = 8000 + rng.below(2000)
   loop {
     farm = propose(hillside, Front.blowing(bearing, pace), edit rng) else continue
     if is_good_puzzle(hillside, farm, pace) { return farm }
   }
+}
+
+// Each wind of a walk is at least 50° from the one before, so no two in a row feel the same.
+fn wind_on(number: WalkNumber, hillside: Hillside) -> Bearing {
+  var rng = random.new(number)
+  var bearing = rng.below(360)
+  for _ in 0..Int(hillside) { bearing += 50 + rng.below(261) }
+  bearing % 360
 }
 
 fn propose(hillside: Hillside, front: Front, edit rng: Rng) -> Farm? {

@@ -59,3 +59,10 @@ test "winds come from all round, and every letter gets its share of wins" {
 
   for letter in 0..4 { expect farms.count(farm => farm.first == letter) > 100 }
 }
+
+test "the wind changes from each hillside to the next" (number: WalkNumber) {
+  winds = Hillside.all.map(hillside => plant(number, hillside).front.bearing())
+  for i in 1..winds.size {
+    expect compass.turn_between(winds[i - 1], winds[i]).abs() >= 50
+  }
+}
