@@ -1,6 +1,7 @@
 import icons { Icon }
 import ./panel/panel { Panel }
 import ./scene/scene { Scene }
+import ./timeline { Timeline }
 
 view Page() {
   <div class="game">
@@ -8,7 +9,7 @@ view Page() {
       <h1><Icon name={icons.wind}/>"Where the Gust Came From"</h1>
     </header>
     <main>
-      <div class="stage"><Scene/></div>
+      <div class="stage"><Scene/><Timeline/></div>
       <Panel/>
     </main>
   </div>

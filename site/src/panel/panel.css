@@ -2,6 +2,10 @@
 h2 { font-size: 1.9rem; font-weight: 600; line-height: 1.15 }
 .lesson { font-size: 1.1rem; line-height: 1.5 }
 
+.plan { display: grid; gap: 0.4rem; margin: 0; padding-left: 1.3rem }
+.count { font: 600 1.6rem var(--font-heading); color: var(--primary-text) }
+.panel :global(button.primary) { flex: none; min-height: 2.9rem; font-size: 1.05rem }
+
 .eyebrow {
   font-size: 0.75rem;
   font-weight: 600;

@@ -1,4 +1,5 @@
 // What to do next, beside the hillside.
+import icons { Icon }
 import ../game
 import ../rules/hillsides { Hillside }
 import ../rules/turbine { Weight }
@@ -11,9 +12,31 @@ pub view Panel() {
       <p class="eyebrow">"Hillside {Int(game.hillside) + 1} of {Hillside.all.size}"</p>
       <h2>{game.hillside.title}</h2>
     </hgroup>
-    <p class="lesson">{hillsides.lesson(game.hillside)}</p>
+    match game.phase {
+      :still => <Invitation/>
+      else => <Watching/>
+    }
     <Delays/>
   </section>
+}
+
+view Invitation() {
+  <p class="lesson">{hillsides.lesson(game.hillside)}</p>
+  <ol class="plan">
+    <li><b>"Watch"</b>" the order in which they start."</li>
+    <li><b>"Draw"</b>" the way the wind went."</li>
+    <li><b>"Predict"</b>" which turbine in the fog wakes next."</li>
+  </ol>
+  <button class="primary" autofocus on.click={game.play_or_pause()}>
+    <Icon name={icons.wind}/>"Let the wind come"
+  </button>
+}
+
+view Watching() {
+  live turning = game.farm.seen.count(turbine => game.round.is_turning(turbine))
+
+  <p class="lesson">{hillsides.lesson(game.hillside)}</p>
+  <p class="count" role="status">"{@turning} of {game.farm.seen.size} turning"</p>
 }
 
 view Delays() {

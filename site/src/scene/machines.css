@@ -6,17 +6,18 @@
 .hub { fill: var(--weight); stroke: #18302a; stroke-opacity: 0.5 }
 .disc { fill: white; opacity: 0 }
 
-text {
-  text-anchor: middle;
-  dominant-baseline: central;
-  font-size: 16px;
-  font-weight: 700;
-  fill: var(--ink);
+.turning .blade { fill: white }
+.turning .disc { opacity: 0.2 }
+
+.light-weight { --lap: 0.9s }
+.medium-weight { --lap: 1.3s }
+.heavy-weight { --lap: 1.8s }
+
+/* Every size is at full speed at once, so that a slow wind-up can't pass for a longer delay. */
+@media (prefers-reduced-motion: no-preference) {
+  .turning .rotor { animation: spin var(--lap) linear infinite }
 }
 
-.foot { fill: var(--weight); stroke: var(--ink); stroke-width: 2 }
-.delay rect { fill: var(--weight) }
-
-@media (width < 700px) {
-  .labels { transform: scale(1.55) }
+@keyframes spin {
+  to { transform: rotate(1turn) }
 }

@@ -1,11 +1,10 @@
 // The turbines. A rotor always faces the viewer, rests at the same angle and spins clockwise. These
 // views are told whether it's turning, and nothing about the wind.
 import ../rules/turbine { Turbine, Weight }
-import ../words
 
 table scale_of(weight: Weight) -> F64 {
-  :light  => 0.66
-  :medium => 0.88
+  :light  => 0.74
+  :medium => 0.93
   :heavy  => 1.14
 }
 
@@ -34,24 +33,8 @@ pub view Machine(weight: Weight, is_turning: Bool) {
   </g>
 }
 
-pub view SeenTurbine(turbine: Turbine) {
-  <g
-    class="turbine {turbine.weight.name}-weight"
-    transform="translate({turbine.spot.x} {turbine.spot.y})"
-  >
-    <Machine weight={turbine.weight} is_turning={false}/>
-    <g class="labels">
-      <circle class="foot" r="6"/>
-      <Delay weight={turbine.weight}/>
-    </g>
+pub view Standing(turbine: Turbine, is_turning: Bool, ...g) {
+  <g class="turbine" transform="translate({turbine.spot.x} {turbine.spot.y})" ...>
+    <Machine weight={turbine.weight} is_turning={is_turning}/>
   </g>
-}
-
-view Delay(weight: Weight) {
-  if weight.delay > 0 {
-    <g class="delay" transform="translate(40 -2)">
-      <rect x="-23" y="-11" width="46" height="22" rx="6"/>
-      <text>"+{words.tenths(weight.delay)}"</text>
-    </g>
-  }
 }

@@ -3,7 +3,8 @@ import ../game
 import ../rules/farm
 import ./fog { Fog }
 import ./frame
-import ./machines { SeenTurbine }
+import ./labels
+import ./machines
 import ./scenery
 
 pub view Scene() {
@@ -16,7 +17,20 @@ pub view Scene() {
       <scenery.NorthMark/>
     </svg>
     <svg id="farm" viewBox={frame.view_box} role="img" aria-label="The hillside">
-      for turbine in game.farm.seen key turbine.spot { <SeenTurbine turbine={turbine}/> }
+      for start in game.seen_starts.sorted_by(start => start.turbine.spot.y)
+          key start.turbine.spot {
+        <machines.Standing
+          turbine={start.turbine}
+          is_turning={game.round.is_turning(start.turbine)}
+        />
+      }
+      for i, start in game.seen_starts key start.turbine.spot {
+        <labels.SeenLabel
+          start={start}
+          order={i + 1}
+          is_turning={game.round.is_turning(start.turbine)}
+        />
+      }
     </svg>
   </div>
 }

@@ -1,0 +1,18 @@
+// Steps and readings that the page tests share.
+import test_tabs { BrowserTab, css, open_tab, wait }
+
+// Most tests begin on the meadow of walk 7. Its wind is from 252°, and takes 8.941 ms for each unit
+// east and −2.905 ms for each unit south. Its hidden turbines are A at (806, 79), B at (912, 682)
+// and C at (944, 501), which start at 6.3, 5.5 and 6.3 seconds.
+pub fn open_walk(number: Int) -> BrowserTab {
+  tab = open_tab("/?walk={number}")
+  tab.set_frame_rate(20)
+  tab
+}
+
+pub fn watch(tab: BrowserTab) {
+  tab.click("Let the wind come")
+  wait(15s)
+}
+
+pub fn turning_count(tab: BrowserTab) -> Int { tab.count(css("#farm .turning")) }

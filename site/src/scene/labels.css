@@ -1,0 +1,27 @@
+text {
+  text-anchor: middle;
+  dominant-baseline: central;
+  font-size: 17px;
+  font-weight: 700;
+  fill: var(--ink);
+}
+
+.foot { fill: var(--weight); stroke: var(--ink); stroke-width: 2 }
+.delay rect { fill: var(--weight) }
+.delay text { font-size: 15px }
+.time rect { fill: var(--ink); opacity: 0.88 }
+.time text { fill: white }
+.ripple { fill: none; stroke: white; stroke-width: 2; opacity: 0 }
+
+@media (prefers-reduced-motion: no-preference) {
+  .ripple { animation: ripple 0.9s ease-out }
+}
+
+@keyframes ripple {
+  from { opacity: 1 }
+  to { transform: scale(5); stroke-width: 0.3 }
+}
+
+@media (width < 640px), (height < 520px) {
+  .label { transform: scale(1.5) }
+}

@@ -1,0 +1,60 @@
+// The clock under the hillside, which can be paused and dragged, with a mark for each start.
+import icons { Icon }
+import ./game
+import ./words
+
+// The slider counts in these, which makes one press of an arrow key a tenth of a second.
+const tenth = 100_000
+
+// These are counted from the first start, like every time that the page shows.
+live earliest = (game.round.opening() - game.zero).floor_div(tenth)
+live latest = (game.round.closing() - game.zero).ceil_div(tenth)
+
+pub view Timeline() {
+  live is_still = game.phase == :still
+  live label = if game.round.is_playing { "Pause" } else { "Play" }
+
+  <div class="timeline">
+    <button class="icon" aria-label={@label} title={@label} on.click={game.play_or_pause()}>
+      <Icon name={if game.round.is_playing { icons.pause } else { icons.play }}/>
+    </button>
+    <div class="track">
+      for i, start in game.seen_starts key i {
+        if game.now >= start.time or game.has_watched {
+          <Mark
+            name="{i + 1}"
+            time={start.time}
+            is_raised={i % 2 == 1}
+            class="{start.turbine.weight.name}-weight"
+          />
+        }
+      }
+      <input
+        type="range"
+        aria-label="Time"
+        aria-valuetext="{words.tenths(game.now)} seconds"
+        min={@earliest}
+        max={@latest}
+        disabled={@is_still}
+        value={(game.now + tenth / 2).floor_div(tenth)}
+        on.input={game.seek(value * tenth)}
+      />
+    </div>
+    <p class="clock">
+      if @is_still { "Calm" } else { "{words.tenths(game.now)} s" }
+    </p>
+  </div>
+}
+
+view Mark(name: Str, time: Int, is_raised: Bool, ...span) {
+  percent = 100.0 * F64(time - @earliest * tenth) / F64((@latest - @earliest) * tenth)
+  <span
+    class="mark"
+    class.raised={is_raised}
+    class.passed={game.now >= time}
+    style.left="{percent.round_to(2)}%"
+    ...
+  >
+    {name}
+  </span>
+}
