@@ -15,6 +15,7 @@
   --wind: #0f5f8c;
   --shape: #7b3fc4;
   --yours: #d6293e;
+  --yours-text: light-dark(#c01f34, #ff8f9b);
 }
 
 body { background: var(--paper) }
@@ -23,3 +24,4 @@ h1, h2 { font-family: var(--font-heading) }
 .light-weight { --weight: var(--light) }
 .medium-weight { --weight: var(--medium) }
 .heavy-weight { --weight: var(--heavy) }
+.yours { --tone: var(--yours) }

@@ -1,10 +1,11 @@
 import icons { Icon }
 import ./panel/panel { Panel }
 import ./scene/scene { Scene }
+import ./scene/sketching
 import ./timeline { Timeline }
 
 view Page() {
-  <div class="game">
+  <div class="game" on.keydown.escape={sketching.cancel()}>
     <header>
       <h1><Icon name={icons.wind}/>"Where the Gust Came From"</h1>
     </header>

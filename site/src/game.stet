@@ -1,8 +1,10 @@
 // The state of the game, and all that can change it.
 import router
+import ./rules/compass { Bearing }
 import ./rules/hillsides { Hillside }
 import ./rules/planting { WalkNumber }
 import ./rules/round as rounds { Round }
+import ./rules/score { Pick }
 import ./rules/starts
 
 pub var number = linked_number() else random_number()
@@ -31,6 +33,10 @@ pub fn play_or_pause() {
 }
 
 pub fn seek(time: Int) { @round.seek(@zero + time) }
+
+pub fn aim(bearing: Bearing?) { @round.aim(bearing) }
+
+pub fn choose(pick: Pick) { @round.choose(pick) }
 
 // A hidden tab gets no frames, so a long gap counts as a short one, and no start is missed.
 const longest_frame_ms = 100.0

@@ -16,3 +16,12 @@ pub fn watch(tab: BrowserTab) {
 }
 
 pub fn turning_count(tab: BrowserTab) -> Int { tab.count(css("#farm .turning")) }
+
+pub fn point_to(tab: BrowserTab, x: Int, y: Int) { tab.point_at(css("#farm"), F64(x), F64(y)) }
+
+pub fn drag_on_hill(tab: BrowserTab, from: (Int, Int), to: (Int, Int)) {
+  point_to(tab, from.0, from.1)
+  tab.pointer_down()
+  point_to(tab, to.0, to.1)
+  tab.pointer_up()
+}

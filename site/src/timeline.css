@@ -7,8 +7,8 @@
 .track { position: relative; flex: 1; height: 3.6rem; margin-inline: 0.4rem }
 
 input {
-  --primary: #ffd166;
-  accent-color: var(--primary);
+  --primary-text: #ffd166;
+  accent-color: #ffd166;
   position: absolute;
   inset: 0 -8px;
   width: calc(100% + 16px);

@@ -1,14 +1,16 @@
 // The clock under the hillside, which can be paused and dragged, with a mark for each start.
 import icons { Icon }
 import ./game
-import ./words
+import ./words { nearest_tenth, tenth }
 
-// The slider counts in these, which makes one press of an arrow key a tenth of a second.
-const tenth = 100_000
+// The slider counts in tenths of a second, from the first start.
+live earliest = nearest_tenth(game.round.opening() - game.zero)
+live latest = nearest_tenth(game.round.closing() - game.zero)
 
-// These are counted from the first start, like every time that the page shows.
-live earliest = (game.round.opening() - game.zero).floor_div(tenth)
-live latest = (game.round.closing() - game.zero).ceil_div(tenth)
+// The last notch may have been rounded down, but it still has to reach the end.
+fn slide_to(notch: Int) {
+  game.seek(if notch < @latest { notch * tenth } else { game.round.closing() - game.zero })
+}
 
 pub view Timeline() {
   live is_still = game.phase == :still
@@ -36,8 +38,8 @@ pub view Timeline() {
         min={@earliest}
         max={@latest}
         disabled={@is_still}
-        value={(game.now + tenth / 2).floor_div(tenth)}
-        on.input={game.seek(value * tenth)}
+        value={nearest_tenth(game.now)}
+        on.input={slide_to(value)}
       />
     </div>
     <p class="clock">

@@ -29,13 +29,13 @@ test "each turbine is labelled with its place in the order and its start" {
   }
 }
 
-// The slider runs from −1.5 to 4.5 seconds, and the fifth start is at 2.596.
+// The slider runs from −1.5 to 4.4 seconds, and the fifth start is at 2.596.
 test "a start is marked at its time along the slider" {
   tab = open_walk(7)
   watch(tab)
-  expect tab.attribute("Time", "min") == "-15" and tab.attribute("Time", "max") == "45"
-  expect (tab.attribute(css(".mark", text: "1"), "style") else "").contains("left: 25%")
-  expect (tab.attribute(css(".mark", text: "5"), "style") else "").contains("left: 68.27%")
+  expect tab.attribute("Time", "min") == "-15" and tab.attribute("Time", "max") == "44"
+  expect (tab.attribute(css(".mark", text: "1"), "style") else "").contains("left: 25.42%")
+  expect (tab.attribute(css(".mark", text: "5"), "style") else "").contains("left: 69.43%")
 }
 
 test "the gust can be paused, dragged back and played on" {
@@ -61,4 +61,11 @@ test "the gust waits while the tab is hidden" {
   tab.show()
   wait(200ms)
   expect turning_count(tab) == 2
+}
+
+test "dragging the clock to its end goes straight on to the answer" {
+  tab = open_walk(7)
+  tab.click("Let the wind come")
+  tab.type("Time", "44")
+  expect turning_count(tab) == 8 and tab.is_visible("Draw the wind")
 }

@@ -1,4 +1,5 @@
-.panel { display: flex; flex-direction: column; gap: 1rem; padding: 1.25rem 1.5rem; overflow-y: auto }
+.panel { display: flex; flex-direction: column; gap: 1rem; padding: 1.25rem 1.5rem; overflow-y: auto; counter-reset: step }
+.panel p { margin: 0 }
 h2 { font-size: 1.9rem; font-weight: 600; line-height: 1.15 }
 .lesson { font-size: 1.1rem; line-height: 1.5 }
 
@@ -15,7 +16,7 @@ h2 { font-size: 1.9rem; font-weight: 600; line-height: 1.15 }
 }
 
 .delays { margin-top: auto; padding: 0.7rem 0.9rem; border-radius: var(--radius); background: #2a5c48; color: white }
-.delays p { font-size: 0.8rem }
+.delays p { margin-bottom: 0.4rem; font-size: 0.8rem }
 .delays ul { display: flex; justify-content: space-between; margin: 0; padding: 0; list-style: none }
 .delays li { display: flex; align-items: end; gap: 0.3rem; margin: 0; font-size: 0.8rem; line-height: 1.3 }
 .delays svg { width: 2.1rem }

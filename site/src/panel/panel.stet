@@ -5,6 +5,7 @@ import ../rules/hillsides { Hillside }
 import ../rules/turbine { Weight }
 import ../scene/machines { Machine }
 import ../words
+import ./answer { Answer }
 
 pub view Panel() {
   <section class="panel">
@@ -14,7 +15,8 @@ pub view Panel() {
     </hgroup>
     match game.phase {
       :still => <Invitation/>
-      else => <Watching/>
+      :watching => <Watching/>
+      else => <Answer/>
     }
     <Delays/>
   </section>

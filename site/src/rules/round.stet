@@ -107,7 +107,7 @@ fn Round.move_clock(edit self, time: Int) {
   if @phase == :watching { @phase = :answering }
 }
 
-pub fn Round.aim(edit self, bearing: Bearing) {
+pub fn Round.aim(edit self, bearing: Bearing?) {
   if @phase == :answering { @arrow = bearing }
 }
 

@@ -7,6 +7,9 @@ text {
 }
 
 .foot { fill: var(--weight); stroke: var(--ink); stroke-width: 2 }
+.badge { fill: #40596b; stroke: white; stroke-width: 2.5 }
+.picked .badge { fill: var(--yours) }
+.letter { fill: white; font-size: 20px }
 .delay rect { fill: var(--weight) }
 .delay text { font-size: 15px }
 .time rect { fill: var(--ink); opacity: 0.88 }

@@ -1,6 +1,6 @@
 // What's written at a turbine's foot, which is the point where it feels the wind.
 import ../rules/starts { Start }
-import ../rules/turbine { Weight }
+import ../rules/turbine { Turbine, Weight }
 import ../words
 
 pub view SeenLabel(start: Start, order: Int, is_turning: Bool) {
@@ -19,6 +19,20 @@ pub view SeenLabel(start: Start, order: Int, is_turning: Bool) {
       } else {
         <circle class="foot" r="6"/>
       }
+      <Delay weight={turbine.weight}/>
+    </g>
+  </g>
+}
+
+pub view HiddenLabel(turbine: Turbine, letter: Str, is_picked: Bool) {
+  <g
+    class="hidden-label {turbine.weight.name}-weight"
+    class.picked={is_picked}
+    transform="translate({turbine.spot.x} {turbine.spot.y})"
+  >
+    <g class="label">
+      <rect class="badge" x="-16" y="-16" width="32" height="32" rx="8"/>
+      <text class="letter">{letter}</text>
       <Delay weight={turbine.weight}/>
     </g>
   </g>

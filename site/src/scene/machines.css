@@ -6,6 +6,10 @@
 .hub { fill: var(--weight); stroke: #18302a; stroke-opacity: 0.5 }
 .disc { fill: white; opacity: 0 }
 
+/* A turbine in the fog is a silhouette. */
+.fogbound :is(.tower, .tower-shade, .blade, .tip, .hub) { fill: #6f8996; stroke: none }
+.fogbound .shadow { opacity: 0.08 }
+
 .turning .blade { fill: white }
 .turning .disc { opacity: 0.2 }
 

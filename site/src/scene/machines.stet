@@ -33,8 +33,12 @@ pub view Machine(weight: Weight, is_turning: Bool) {
   </g>
 }
 
-pub view Standing(turbine: Turbine, is_turning: Bool, ...g) {
-  <g class="turbine" transform="translate({turbine.spot.x} {turbine.spot.y})" ...>
+pub view Standing(turbine: Turbine, is_turning: Bool, is_fogbound: Bool = false) {
+  <g
+    class="turbine"
+    transform="translate({turbine.spot.x} {turbine.spot.y})"
+    class.fogbound={is_fogbound}
+  >
     <Machine weight={turbine.weight} is_turning={is_turning}/>
   </g>
 }

@@ -1,11 +1,15 @@
 // The hillside. The land is a picture of its own, so that a turning rotor doesn't repaint it.
 import ../game
 import ../rules/farm
+import ../rules/score { Pick }
+import ../words
+import ./arrows
 import ./fog { Fog }
 import ./frame
 import ./labels
 import ./machines
 import ./scenery
+import ./sketching
 
 pub view Scene() {
   <div class="scene">
@@ -16,21 +20,54 @@ pub view Scene() {
       <Fog clearings={farm.spots_of(game.farm.seen)}/>
       <scenery.NorthMark/>
     </svg>
-    <svg id="farm" viewBox={frame.view_box} role="img" aria-label="The hillside">
-      for start in game.seen_starts.sorted_by(start => start.turbine.spot.y)
-          key start.turbine.spot {
-        <machines.Standing
-          turbine={start.turbine}
-          is_turning={game.round.is_turning(start.turbine)}
-        />
+    <svg
+      id="farm"
+      class.drawable={game.phase == :answering}
+      viewBox={frame.view_box}
+      role="img"
+      aria-label="The hillside"
+      on.pointerdown={sketching.press(event)}
+      on.pointermove={sketching.drag(event)}
+      on.pointerup={sketching.release(event)}
+      on.pointercancel={sketching.cancel()}
+    >
+      if game.round.arrow is some(bearing) {
+        <g clip-path="url(#hill)">
+          <arrows.Sketch bearing={bearing} placement={sketching.placement}/>
+        </g>
       }
-      for i, start in game.seen_starts key start.turbine.spot {
-        <labels.SeenLabel
-          start={start}
-          order={i + 1}
-          is_turning={game.round.is_turning(start.turbine)}
-        />
-      }
+      if game.has_watched { <Hidden/> }
+      <Seen/>
     </svg>
   </div>
+}
+
+view Seen() {
+  // Those further up the hill are further off, so they're drawn first.
+  live far_to_near = game.farm.seen.sorted_by(turbine => turbine.spot.y)
+
+  for turbine in @far_to_near key turbine.spot {
+    <machines.Standing turbine={turbine} is_turning={game.round.is_turning(turbine)}/>
+  }
+  for i, start in game.seen_starts key start.turbine.spot {
+    <labels.SeenLabel
+      start={start}
+      order={i + 1}
+      is_turning={game.round.is_turning(start.turbine)}
+    />
+  }
+}
+
+view Hidden() {
+  <g class="looming">
+    for i, turbine in game.farm.hidden key turbine.spot {
+      is_picked = game.round.pick == Pick(i)
+      <machines.Standing
+        turbine={turbine}
+        is_turning={game.round.is_turning(turbine)}
+        is_fogbound={true}
+      />
+      <labels.HiddenLabel turbine={turbine} letter={words.letter(Pick(i))} is_picked={is_picked}/>
+    }
+  </g>
 }

@@ -1,0 +1,62 @@
+// The two halves of an answer. Each can be given here or on the hillside.
+import icons { Icon }
+import ../game
+import ../rules/compass { Turn }
+import ../rules/score { Pick }
+import ../words
+
+pub view Answer() {
+  <Direction/>
+  <Prediction/>
+}
+
+fn nudge(degrees: Turn) { game.aim(compass.turned(game.round.arrow else 0, degrees)) }
+
+view Direction() {
+  live arrow = game.round.arrow
+
+  <div class="step" class.done={@arrow is not none}>
+    <h3>"Draw the wind"</h3>
+    <p>"Drag across the hill the way the gust went. The dashed line is its edge."</p>
+    <p class="reading" role="status">
+      if @arrow is some(bearing) { "From the {words.wind(bearing)}" } else { "No arrow yet" }
+    </p>
+    <div class="dial">
+      <button class="icon" aria-label="Turn anticlockwise" on.click={nudge(-1)}>
+        <Icon name={icons.rotate_ccw}/>
+      </button>
+      <input
+        type="range"
+        aria-label="Wind from"
+        aria-valuetext={@arrow.map(bearing => words.wind(bearing)) else "not drawn"}
+        min="0"
+        max="359"
+        value={@arrow else 0}
+        on.input={game.aim(value)}
+      />
+      <button class="icon" aria-label="Turn clockwise" on.click={nudge(1)}>
+        <Icon name={icons.rotate_cw}/>
+      </button>
+    </div>
+  </div>
+}
+
+view Prediction() {
+  <div class="step" class.done={game.round.pick is not none}>
+    <h3 id="which">"Which wakes next?"</h3>
+    <p>"These are all still asleep in the fog."</p>
+    <div class="choices" role="group" aria-labelledby="which">
+      for i, turbine in game.farm.hidden key i {
+        pick = Pick(i)
+        <button
+          aria-label="Turbine {words.letter(pick)}"
+          aria-pressed={game.round.pick == pick}
+          on.click={game.choose(pick)}
+        >
+          <b>{words.letter(pick)}</b>
+          <small>"+{words.tenths(turbine.weight.delay)} s"</small>
+        </button>
+      }
+    </div>
+  </div>
+}

@@ -1,0 +1,57 @@
+// The pointer's part in an answer.
+import ../game
+import ../rules/compass { Bearing }
+import ./arrows { Placement }
+import ./frame { Point }
+import ./stroke { Stroke }
+
+// This is for an arrow that's made with the slider, and so wasn't drawn anywhere.
+const middle = Placement { head: Point { x: 550.0, y: 380.0 }, length: 220.0 }
+
+// A stroke in progress, with what to put back if it's interrupted.
+data Gesture { stroke: Stroke, old_arrow: Bearing?, old_placement: Placement }
+
+pub var placement = middle
+var gesture: Gesture? = none
+
+fn point_of(event: PointerEvent) -> Point {
+  frame.from_screen(event.x, event.y, event.width, event.height)
+}
+
+pub fn press(event: PointerEvent) {
+  if game.phase != :answering or event.button != 0 { return }
+
+  // A second finger is ignored, but the same pointer can't be down twice, so its release was lost.
+  if @gesture is some(gesture) and gesture.stroke.pointer != event.id { return }
+  stroke = Stroke { pointer: event.id, from: point_of(event), to: point_of(event) }
+  @gesture = Gesture { stroke, old_arrow: game.round.arrow, old_placement: @placement }
+}
+
+pub fn drag(event: PointerEvent) {
+  if edit @gesture is some(held) and held.stroke.pointer == event.id {
+    bearing = held.stroke.extend(point_of(event)) else return
+    @placement = Placement { head: held.stroke.to, length: held.stroke.length() }
+    game.aim(bearing)
+  }
+}
+
+pub fn release(event: PointerEvent) {
+  held = @gesture else return
+  if held.stroke.pointer != event.id { return }
+  @gesture = none
+  if held.stroke.tapped(game.farm.hidden) is some(pick) { game.choose(pick) }
+}
+
+pub fn cancel() {
+  held = @gesture.take() else return
+  @placement = held.old_placement
+  game.aim(held.old_arrow)
+}
+
+// A stroke and its place belong to one answer.
+task forget {
+  restart on game.phase
+
+  @gesture = none
+  @placement = middle
+}

@@ -1,0 +1,94 @@
+import test_tabs { BrowserTab, css, open_blank_tab }
+import ../playing { drag_on_hill, open_walk, point_to, watch }
+
+with test_tabs
+
+fn ready_to_answer() -> BrowserTab {
+  tab = open_walk(7)
+  watch(tab)
+  tab
+}
+
+fn reading(tab: BrowserTab) -> Text { tab.texts(css(".reading")).join("") }
+
+fn picked(tab: BrowserTab) -> List<Text> { tab.texts(css(".picked .letter")) }
+
+test "a drag draws the wind the way it blows, and names where it's from" {
+  tab = ready_to_answer()
+  (width, height) = each((1600, 700), (1000, 1000), (390, 800))
+  tab.resize(width, height)
+  expect reading(tab) == "No arrow yet" and tab.count(css(".sketch")) == 0
+  drag_on_hill(tab, (200, 600), (600, 200))
+  expect reading(tab) == "From the south-west, 225°" and tab.value("Wind from") == "225"
+  drag_on_hill(tab, (700, 100), (700, 500))
+  expect reading(tab) == "From the north, 0°"
+  expect tab.attribute(css(".sketch"), "transform") == "translate(700 500) rotate(0)"
+}
+
+test "nothing can be drawn or picked before the gust has been watched" {
+  tab = open_walk(7)
+  drag_on_hill(tab, (200, 600), (600, 200))
+  drag_on_hill(tab, (912, 650), (912, 650))
+  expect tab.count(css(".hidden-label")) == 0
+  watch(tab)
+  expect reading(tab) == "No arrow yet" and picked(tab) == []
+  expect tab.texts(css(".hidden-label .letter")) == ["A", "B", "C"]
+}
+
+test "a tap picks a hidden turbine, and leaves the arrow as it was" {
+  tab = ready_to_answer()
+  drag_on_hill(tab, (200, 400), (600, 400))
+  drag_on_hill(tab, (912, 650), (920, 655))
+  expect picked(tab) == ["B"] and tab.attribute("Turbine B", "aria-pressed") == "true"
+  drag_on_hill(tab, (300, 100), (300, 100))
+  expect picked(tab) == ["B"] and reading(tab) == "From the west, 270°"
+  tab.click("Turbine C")
+  expect picked(tab) == ["C"] and tab.attribute("Turbine B", "aria-pressed") == "false"
+}
+
+test "a drag that ends on a hidden turbine doesn't pick it" {
+  tab = ready_to_answer()
+  drag_on_hill(tab, (512, 650), (912, 650))
+  expect picked(tab) == [] and reading(tab) == "From the west, 270°"
+}
+
+test "Escape in the middle of a drag puts the old arrow back" {
+  tab = ready_to_answer()
+  drag_on_hill(tab, (200, 400), (600, 400))
+  before = tab.attribute(css(".sketch"), "transform")
+  tab.pointer_down()
+  point_to(tab, 600, 100)
+  expect reading(tab) == "From the south, 180°"
+  tab.press("escape")
+  point_to(tab, 900, 100)
+  tab.pointer_up()
+  expect reading(tab) == "From the west, 270°"
+    and tab.attribute(css(".sketch"), "transform") == before
+}
+
+test "a second finger is ignored, and a touch that's interrupted draws nothing" {
+  tab = open_blank_tab()
+  tab.add_touch_screen()
+  tab.set_frame_rate(20)
+  tab.visit("/?walk=7")
+  watch(tab)
+  tab.finger_down(css("#farm"), 300.0, 300.0)
+  tab.finger_down(css("#farm"), 100.0, 100.0, finger: 2)
+  tab.finger_move(css("#farm"), 100.0, 300.0, finger: 2)
+  tab.finger_up(finger: 2)
+  expect reading(tab) == "No arrow yet"
+  tab.finger_move(css("#farm"), 100.0, 300.0)
+  expect reading(tab) == "From the east, 90°"
+  tab.cancel_touch()
+  expect reading(tab) == "No arrow yet"
+}
+
+test "the slider and its buttons turn the arrow, even across north" {
+  tab = ready_to_answer()
+  tab.type("Wind from", "359")
+  tab.click("Turn clockwise")
+  expect reading(tab) == "From the north, 0°"
+  tab.click("Turn anticlockwise")
+  tab.click("Turn anticlockwise")
+  expect tab.attribute(css(".sketch"), "transform") == "translate(550 380) rotate(358)"
+}
