@@ -16,6 +16,7 @@ pub live farm = @round.farm
 pub live phase = @round.phase
 pub live has_watched = @phase is :answering | :revealed(_)
 pub live seen_starts = starts.seen_in_order(@farm)
+pub live hidden_starts = starts.hidden_starts(@farm)
 pub live zero = rounds.first_start(@farm)
 
 // The time that the page's clock shows.
@@ -37,6 +38,8 @@ pub fn seek(time: Int) { @round.seek(@zero + time) }
 pub fn aim(bearing: Bearing?) { @round.aim(bearing) }
 
 pub fn choose(pick: Pick) { @round.choose(pick) }
+
+pub fn reveal_front() { _ = @round.reveal_front() }
 
 // A hidden tab gets no frames, so a long gap counts as a short one, and no start is missed.
 const longest_frame_ms = 100.0

@@ -25,3 +25,9 @@ pub fn drag_on_hill(tab: BrowserTab, from: (Int, Int), to: (Int, Int)) {
   point_to(tab, to.0, to.1)
   tab.pointer_up()
 }
+
+pub fn answer(tab: BrowserTab, bearing: Int, letter: Str) {
+  tab.type("Wind from", "{bearing}")
+  tab.click("Turbine {letter}")
+  tab.click("Reveal the front")
+}

@@ -7,8 +7,6 @@
 .track { position: relative; flex: 1; height: 3.6rem; margin-inline: 0.4rem }
 
 input {
-  --primary-text: #ffd166;
-  accent-color: #ffd166;
   position: absolute;
   inset: 0 -8px;
   width: calc(100% + 16px);
@@ -38,3 +36,4 @@ input {
 .mark.raised { top: 0; bottom: auto }
 .mark.raised::after { top: 100% }
 .mark.passed { opacity: 1 }
+.lettered { --weight: #b9cbd6; border-radius: 5px }

@@ -1,6 +1,7 @@
 // The clock under the hillside, which can be paused and dragged, with a mark for each start.
 import icons { Icon }
 import ./game
+import ./rules/score { Pick }
 import ./words { nearest_tenth, tenth }
 
 // The slider counts in tenths of a second, from the first start.
@@ -16,7 +17,7 @@ pub view Timeline() {
   live is_still = game.phase == :still
   live label = if game.round.is_playing { "Pause" } else { "Play" }
 
-  <div class="timeline">
+  <div class="timeline dark">
     <button class="icon" aria-label={@label} title={@label} on.click={game.play_or_pause()}>
       <Icon name={if game.round.is_playing { icons.pause } else { icons.play }}/>
     </button>
@@ -31,6 +32,7 @@ pub view Timeline() {
           />
         }
       }
+      if game.round.is_revealed() { <HiddenMarks/> }
       <input
         type="range"
         aria-label="Time"
@@ -46,6 +48,20 @@ pub view Timeline() {
       if @is_still { "Calm" } else { "{words.tenths(game.now)} s" }
     </p>
   </div>
+}
+
+view HiddenMarks() {
+  live order =
+    List.filled_by(game.hidden_starts.size, i => i).sorted_by(i => game.hidden_starts[i].time)
+
+  for place, i in @order key i {
+    <Mark
+      name={words.letter(Pick(i))}
+      time={game.hidden_starts[i].time}
+      is_raised={place % 2 == 1}
+      class="lettered"
+    />
+  }
 }
 
 view Mark(name: Str, time: Int, is_raised: Bool, ...span) {

@@ -8,6 +8,13 @@ import ../words
 pub view Answer() {
   <Direction/>
   <Prediction/>
+  <button
+    class="primary"
+    disabled={game.round.arrow is none or game.round.pick is none}
+    on.click={game.reveal_front()}
+  >
+    "Reveal the front"
+  </button>
 }
 
 fn nudge(degrees: Turn) { game.aim(compass.turned(game.round.arrow else 0, degrees)) }

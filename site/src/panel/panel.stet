@@ -6,6 +6,7 @@ import ../rules/turbine { Weight }
 import ../scene/machines { Machine }
 import ../words
 import ./answer { Answer }
+import ./verdict { Verdict }
 
 pub view Panel() {
   <section class="panel">
@@ -16,7 +17,8 @@ pub view Panel() {
     match game.phase {
       :still => <Invitation/>
       :watching => <Watching/>
-      else => <Answer/>
+      :answering => <Answer/>
+      :revealed(guess) => <Verdict guess={guess}/>
     }
     <Delays/>
   </section>

@@ -17,3 +17,8 @@ pub fn seen_in_order(farm: Farm) -> List<Start> {
 
   farm.seen.map(turbine => start_of(farm, turbine)).sorted_by(start => start.time)
 }
+
+// The turbines in the fog, in the order of their letters.
+pub fn hidden_starts(farm: Farm) -> List<Start> {
+  farm.hidden.map(turbine => start_of(farm, turbine))
+}

@@ -1,6 +1,6 @@
 // What's written at a turbine's foot, which is the point where it feels the wind.
 import ../rules/starts { Start }
-import ../rules/turbine { Turbine, Weight }
+import ../rules/turbine { Weight }
 import ../words
 
 pub view SeenLabel(start: Start, order: Int, is_turning: Bool) {
@@ -24,17 +24,31 @@ pub view SeenLabel(start: Start, order: Int, is_turning: Bool) {
   </g>
 }
 
-pub view HiddenLabel(turbine: Turbine, letter: Str, is_picked: Bool) {
+pub view HiddenLabel(start: Start, letter: Str, is_picked: Bool, is_turning: Bool, is_first: Bool) {
+  turbine = start.turbine
+
   <g
     class="hidden-label {turbine.weight.name}-weight"
     class.picked={is_picked}
     transform="translate({turbine.spot.x} {turbine.spot.y})"
   >
     <g class="label">
+      if is_turning {
+        <circle class="ripple" r="14"/>
+        <Time time={start.time}/>
+        if is_first { <FirstFlag/> }
+      }
       <rect class="badge" x="-16" y="-16" width="32" height="32" rx="8"/>
       <text class="letter">{letter}</text>
       <Delay weight={turbine.weight}/>
     </g>
+  </g>
+}
+
+view FirstFlag() {
+  <g class="first" transform="translate(-40 -1)">
+    <rect x="-20" y="-12" width="40" height="24" rx="5"/>
+    <text>"1st"</text>
   </g>
 }
 

@@ -8,6 +8,7 @@ import ./fog { Fog }
 import ./frame
 import ./labels
 import ./machines
+import ./paint { Paint }
 import ./scenery
 import ./sketching
 
@@ -31,7 +32,9 @@ pub view Scene() {
       on.pointerup={sketching.release(event)}
       on.pointercancel={sketching.cancel()}
     >
-      if game.round.arrow is some(bearing) {
+      if game.round.is_revealed() {
+        <Paint front={game.farm.front} clock={game.round.clock} zero={game.zero}/>
+      } else if game.round.arrow is some(bearing) {
         <g clip-path="url(#hill)">
           <arrows.Sketch bearing={bearing} placement={sketching.placement}/>
         </g>
@@ -60,14 +63,18 @@ view Seen() {
 
 view Hidden() {
   <g class="looming">
-    for i, turbine in game.farm.hidden key turbine.spot {
-      is_picked = game.round.pick == Pick(i)
-      <machines.Standing
-        turbine={turbine}
-        is_turning={game.round.is_turning(turbine)}
-        is_fogbound={true}
+    for i, start in game.hidden_starts key start.turbine.spot {
+      is_turning = game.round.is_turning(start.turbine)
+      is_fogbound = game.round.clock < game.farm.front.reaches(start.turbine.spot)
+        or not game.round.is_revealed()
+      <machines.Standing turbine={start.turbine} is_turning={is_turning} is_fogbound={is_fogbound}/>
+      <labels.HiddenLabel
+        start={start}
+        letter={words.letter(Pick(i))}
+        is_picked={game.round.pick == Pick(i)}
+        is_turning={is_turning}
+        is_first={i == game.farm.first}
       />
-      <labels.HiddenLabel turbine={turbine} letter={words.letter(Pick(i))} is_picked={is_picked}/>
     }
   </g>
 }

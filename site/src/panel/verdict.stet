@@ -1,0 +1,39 @@
+// How the answer went.
+import ../game
+import ../rules/score { Guess, Score }
+import ../words
+
+table praise(miss: Int) -> Str {
+  0..=3    => "Dead on."
+  4..=10   => "Very close."
+  11..=20  => "Not far off."
+  21..=134 => "The wind gave you the slip."
+  else     => "Back to front. The arrow goes from early starts to late ones."
+}
+
+pub view Verdict(guess: Guess) {
+  live result = score.judge(game.farm, guess)
+
+  <div class="verdict" role="status">
+    <p class="headline">
+      "{praise(@result.miss.abs())} It came from the "
+      <b>{words.wind(game.farm.front.bearing())}</b>"."
+    </p>
+    <dl>
+      <div>
+        <dt>"You drew {guess.bearing}°, which is {@result.miss.abs()}° off"</dt>
+        <dd>"{@result.for_arrow()}"<small>" / {score.arrow_points}"</small></dd>
+      </div>
+      <div>
+        <dt>{pick_sentence(guess, @result)}</dt>
+        <dd>"{@result.for_pick()}"<small>" / {score.pick_points}"</small></dd>
+      </div>
+    </dl>
+  </div>
+}
+
+fn pick_sentence(guess: Guess, result: Score) -> Text {
+  picked = words.letter(guess.pick)
+  if result.is_pick_right { return "{picked} woke first, as you said" }
+  "{words.letter(game.farm.first)} woke first, and you said {picked}"
+}

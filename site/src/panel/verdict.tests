@@ -1,0 +1,66 @@
+import test_tabs { css, wait }
+import ../playing { answer, open_walk, turning_count, watch }
+
+with test_tabs
+
+test "the front isn't revealed until there's both an arrow and a pick" {
+  tab = open_walk(7)
+  watch(tab)
+  expect tab.is_disabled("Reveal the front")
+  if each(true, false) { tab.click("Turbine A") } else { tab.type("Wind from", "100") }
+  expect tab.is_disabled("Reveal the front")
+}
+
+test "a right pick and a near arrow are scored" {
+  tab = open_walk(7)
+  watch(tab)
+  answer(tab, 244, "B")
+  expect tab.texts(css(".headline")) == ["Very close. It came from the west, 252°."]
+  expect tab.texts(css(".verdict dt"))
+    == ["You drew 244°, which is 8° off", "B woke first, as you said"]
+  expect tab.texts(css(".verdict dd")) == ["60 / 70", "30 / 30"]
+}
+
+test "an arrow that's drawn backward is told so" {
+  tab = open_walk(7)
+  watch(tab)
+  answer(tab, 70, "C")
+  expect tab.has_text(css(".headline"), "Back to front.")
+  expect tab.texts(css(".verdict dt"))
+    == ["You drew 70°, which is 178° off", "B woke first, and you said C"]
+  expect tab.texts(css(".verdict dd")) == ["0 / 70", "0 / 30"]
+}
+
+test "the hidden turbines sleep until the replay, where the winner wakes alone" {
+  tab = open_walk(7)
+  watch(tab)
+  tab.click("Play")
+  wait(30s)
+  expect tab.count(css(".fogbound")) == 3 and tab.count(css(".looming .turning")) == 0
+  expect tab.count(css(".paint")) == 0 and tab.count(css(".first")) == 0
+  expect tab.texts(css(".hidden-label .time")) == [] and tab.texts(css(".lettered")) == []
+  answer(tab, 252, "A")
+  expect turning_count(tab) == 0 and tab.count(css(".paint")) == 1
+  tab.type("Time", "56")
+  expect turning_count(tab) == 9 and tab.count(css(".fogbound")) == 2
+  expect tab.texts(css(".hidden-label:has(.first) .letter")) == ["B"]
+  tab.click("Play")
+  wait(5s)
+  expect tab.texts(css(".hidden-label .time")) == ["6.3 s", "5.5 s", "6.3 s"]
+  expect tab.texts(css(".lettered")) == ["B", "A", "C"] and tab.count(css(".first")) == 1
+}
+
+// The first turbine, at (191, 353), is 72.6 units from the corner along a wind from 252°, and the
+// front covers 106.4 units in a second.
+test "the painted edge is on the first turbine when it starts, and each stripe is a second" {
+  tab = open_walk(7)
+  watch(tab)
+  answer(tab, 200, "A")
+  expect tab.attribute(css(".paint"), "transform") == "rotate(252)"
+  tab.type("Time", "0")
+  expect tab.attribute(css(".leading-edge"), "transform") == "translate(0 72.6)"
+  expect tab.count(css(".stripe[y='72.6'][height='106.4']")) == 1
+  tab.type("Time", "20")
+  expect tab.attribute(css(".leading-edge"), "transform") == "translate(0 285.3)"
+  expect tab.attribute(css("#swept rect"), "y") == "-7714.7"
+}
