@@ -26,3 +26,5 @@ h1, h2 { font-family: var(--font-heading) }
 .medium-weight { --weight: var(--medium) }
 .heavy-weight { --weight: var(--heavy) }
 .yours { --tone: var(--yours) }
+.wind { --tone: var(--wind) }
+.shape { --tone: var(--shape) }

@@ -1,5 +1,5 @@
 // How figures are put on the page.
-import ./rules/compass { Bearing }
+import ./rules/compass { Bearing, Turn }
 import ./rules/score { Pick }
 
 pub const tenth = 100_000
@@ -21,3 +21,8 @@ pub fn wind(bearing: Bearing) -> Text { "{compass.name(bearing)}, {bearing}°" }
 const letters: List<Text> = ["A", "B", "C", "D"]
 
 pub fn letter(pick: Pick) -> Str { letters[pick] }
+
+pub fn signed(turn: Turn) -> Text {
+  sign = if turn > 0 { "+" } else if turn < 0 { "−" } else { "" }
+  "{sign}{turn.abs()}°"
+}

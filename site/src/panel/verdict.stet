@@ -2,6 +2,7 @@
 import ../game
 import ../rules/score { Guess, Score }
 import ../words
+import ./gauge { Gauge }
 
 table praise(miss: Int) -> Str {
   0..=3    => "Dead on."
@@ -30,6 +31,7 @@ pub view Verdict(guess: Guess) {
       </div>
     </dl>
   </div>
+  <Gauge miss={@result.miss}/>
 }
 
 fn pick_sentence(guess: Guess, result: Score) -> Text {

@@ -21,6 +21,18 @@ pub fn is_broad(spots: [Spot]) -> Bool {
   spots.any(a => spots.any(b => spots.any(c => is_broad_triangle(a, b, c))))
 }
 
+// The sides of the tightest fence round the spots, which are the pairs with nothing beyond them.
+pub fn rim(spots: [Spot]) -> List<(Spot, Spot)> {
+  var sides = List<(Spot, Spot)>()
+  for a in spots {
+    for b in spots {
+      if a != b and spots.all(c => doubled_area(a, b, c) >= 0) { sides.push((a, b)) }
+    }
+  }
+
+  sides
+}
+
 // This is what the rule is for: no two fronts cross a broad layout with the same gaps in time.
 pub proof fn broad_layout_fixes_the_front(spots: [Spot], one: Front, other: Front) {
   require is_broad(spots) and one != other

@@ -19,3 +19,8 @@ test "a long diagonal sliver isn't broad, though it's wide, deep and large in ar
 test "a huddle isn't broad, however round it is" {
   expect not is_broad(at([(500, 300), (620, 300), (500, 420), (620, 420)]))
 }
+
+test "the rim goes round the outer spots, and leaves out an inner one" {
+  spots = at([(0, 0), (100, 100), (400, 0), (0, 400)])
+  expect rim(spots) == [(spots[0], spots[2]), (spots[2], spots[3]), (spots[3], spots[0])]
+}

@@ -5,6 +5,7 @@
 // since that's where the early and the late ones are furthest apart.
 import ./compass { Bearing, Turn }
 import ./farm { Farm }
+import ./score
 import ./turbine { Turbine }
 
 // `shape` turns the true wind to where the layout alone makes it seem, and `weight` is the further
@@ -31,4 +32,15 @@ fn early_to_late(turbines: [Turbine], time_of: fn(Turbine) -> Int) -> Bearing {
   }
 
   compass.source_of(F64(east), F64(south))
+}
+
+// How a player's miss compares with the shape's pull.
+pub type Sway = unmoved | not_to_blame | against | part_way(percent: Int) | all_the_way
+
+pub fn sway(shape: Turn, miss: Turn) -> Sway {
+  if miss.abs() <= score.free_degrees { return :unmoved }
+  if miss.abs() > 2 * shape.abs() { return :not_to_blame }
+  if (miss > 0) != (shape > 0) { return :against }
+  if miss.abs() >= shape.abs() { return :all_the_way }
+  :part_way((200 * miss.abs() + shape.abs()) / (2 * shape.abs()))
 }

@@ -32,3 +32,11 @@ test "heavy machines along one side pull the wind toward that side" {
 test "the delays' pull is counted from where the shape's ends" {
   expect pull_of(sample_farm()) == Pull { shape: 47, weight: 5 }
 }
+
+test "a miss is put down to the shape only if it's the same way, and not far larger" {
+  expect sway(30, -3) == :unmoved and sway(0, 0) == :unmoved
+  expect sway(30, 20) == :part_way(67) and sway(-40, -10) == :part_way(25)
+  expect sway(30, 30) == :all_the_way and sway(-30, -60) == :all_the_way
+  expect sway(30, -10) == :against and sway(-30, 10) == :against
+  expect sway(30, 61) == :not_to_blame and sway(0, 4) == :not_to_blame
+}

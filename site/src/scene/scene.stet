@@ -4,6 +4,7 @@ import ../rules/farm
 import ../rules/score { Pick }
 import ../words
 import ./arrows
+import ./fan { Fan }
 import ./fog { Fog }
 import ./frame
 import ./labels
@@ -32,8 +33,9 @@ pub view Scene() {
       on.pointerup={sketching.release(event)}
       on.pointercancel={sketching.cancel()}
     >
-      if game.round.is_revealed() {
+      if game.phase is :revealed(guess) {
         <Paint front={game.farm.front} clock={game.round.clock} zero={game.zero}/>
+        <Fan farm={game.farm} drawn={guess.bearing}/>
       } else if game.round.arrow is some(bearing) {
         <g clip-path="url(#hill)">
           <arrows.Sketch bearing={bearing} placement={sketching.placement}/>
