@@ -10,12 +10,18 @@ header {
 }
 
 h1 { display: flex; align-items: center; gap: 0.5rem; margin: 0 auto 0 0; font-size: 1.3rem; font-weight: 600 }
+.progress { display: flex; gap: 0.3rem; margin: 0; padding: 0; list-style: none }
+.progress li { width: 2.3rem; margin: 0; border: 1px solid var(--border); border-radius: 1rem; font-size: 0.8rem; font-weight: 600; line-height: 1.5rem; text-align: center }
+.progress .scored { border-color: transparent; background: var(--primary); color: var(--primary-foreground) }
+.progress [aria-current] { outline: 2px solid var(--primary-text); outline-offset: 1px }
+.total { margin: 0; white-space: nowrap }
 main { display: grid; grid-template: minmax(0, 1fr) / minmax(0, 1fr) 24rem }
 .stage { display: grid; grid-template-rows: minmax(0, 1fr) auto }
 
 @media (width < 900px) and (orientation: portrait), (width < 640px) {
   .game { display: block; height: auto }
   h1 { font-size: 1.05rem }
+  .progress { display: none }
   main { display: block }
   .stage { grid-template-rows: 80vw auto }
 }

@@ -1,4 +1,5 @@
-import test_tabs { css, open_tab }
+import test_tabs { css, open_tab, wait }
+import ./playing { open_walk, play_hillsides, turning_count, watch }
 import ./rules/planting
 
 with test_tabs
@@ -12,4 +13,63 @@ test "the first screen has a still farm, and the delay for each size" {
     place = "translate({turbine.spot.x} {turbine.spot.y})"
     expect tab.count(css(".turbine[transform='{place}']")) == 1
   }
+}
+
+test "a heavy turbine shows its delay, and starts after a lighter one that's downwind of it" {
+  tab = open_walk(7)
+  play_hillsides(tab, 0, 0)
+  tab.click("Next hillside")
+  watch(tab)
+  expect tab.texts(css(".seen-label .time text"))
+    == ["0.0 s", "0.3 s", "0.9 s", "1.7 s", "2.0 s", "2.2 s", "2.6 s", "4.7 s"]
+  expect tab.texts(css(".seen-label .delay")) == ["+1.2", "+1.2", "+0.5", "+0.5", "+1.2"]
+  expect tab.texts(css(".seen-label[transform='translate(748 95)'] text")) == ["2", "0.3 s", "+1.2"]
+  expect tab.texts(css(".hidden-label .delay")) == ["+0.5", "+1.2"]
+  expect tab.texts(css(".choices small")) == ["+0.5 s", "+0.0 s", "+1.2 s"]
+}
+
+test "the next hillside starts afresh" {
+  tab = open_walk(7)
+  play_hillsides(tab, 0, 0)
+  tab.click("Next hillside")
+  wait(5s)
+  expect tab.is_visible("Hillside 2 of 5") and turning_count(tab) == 0
+  expect tab.count(css(".paint, .fan, .sketch, .hidden-label, .mark")) == 0
+  watch(tab)
+  expect tab.is_visible("No arrow yet") and tab.count(css(".picked")) == 0
+}
+
+test "a walk adds up, and looking back at a hillside changes nothing" {
+  tab = open_walk(7)
+  play_hillsides(tab, 0, 4)
+  tab.click("See how you did")
+  expect tab.texts(css("h2")) == ["Kite flyer"]
+    and tab.texts(css(".final")) == ["328 of 500 points"]
+  expect tab.texts(css(".legs small")) == [
+    "You −8°, shape +3°, right pick",
+    "You −18°, shape +5°, wrong pick",
+    "You −12°, shape −18°, right pick",
+    "You +30°, shape +30°, wrong pick",
+    "You +1°, shape +48°, right pick",
+  ]
+  tab.click("Replay The Long Ridge")
+  expect tab.attribute(css(".paint"), "transform") == "rotate(283)"
+  expect tab.attribute(css(".arrow.yours"), "transform") == "rotate(271)"
+  expect tab.texts(css(".legs strong")) == ["90", "40", "82", "16", "100"]
+  expect tab.texts(css(".progress li")) == ["90", "40", "82", "16", "100"]
+  expect tab.texts(css(".total")) == ["328 points"]
+
+  tab.click("Take a new walk")
+  expect tab.texts(css(".total")) == ["0 points"] and tab.is_visible("Hillside 1 of 5")
+  expect tab.address().starts_with("/?walk=") and tab.address() != "/?walk=7"
+}
+
+test "a double click reveals the front once, and stays on its replay" {
+  tab = open_walk(7)
+  watch(tab)
+  tab.type("Wind from", "252")
+  tab.click("Turbine B")
+  tab.double_click("Reveal the front")
+  expect tab.texts(css(".progress li")) == ["100", "·", "·", "·", "·"]
+  expect tab.is_visible("Next hillside")
 }

@@ -3,13 +3,18 @@ import router
 import ./rules/compass { Bearing }
 import ./rules/hillsides { Hillside }
 import ./rules/planting { WalkNumber }
-import ./rules/round as rounds { Round }
+import ./rules/round as rounds
 import ./rules/score { Pick }
 import ./rules/starts
+import ./rules/walk { Walk }
 
-pub var number = linked_number() else random_number()
+pub var walk = Walk(linked_number() else random_number())
 pub var hillside = Hillside.meadow
-pub var round = Round(planting.plant(@number, @hillside))
+pub var round = @walk.round_on(@hillside)
+pub var shows_summary = false
+
+pub live scores = @walk.scores()
+pub live total = @scores.sum(result => result.points())
 
 // The round changes on every frame, and views that read only these are spared the work.
 pub live farm = @round.farm
@@ -39,7 +44,28 @@ pub fn aim(bearing: Bearing?) { @round.aim(bearing) }
 
 pub fn choose(pick: Pick) { @round.choose(pick) }
 
-pub fn reveal_front() { _ = @round.reveal_front() }
+pub fn reveal_front() {
+  guess = @round.reveal_front() else return
+  @walk.record(@hillside, guess)
+}
+
+// Goes on from a replay, to the next hillside or to the summary.
+pub fn walk_on() {
+  if @walk.ahead() is some(next) { visit(next) } else { @shows_summary = true }
+}
+
+// The number is random, but never the one just walked.
+pub fn new_walk() {
+  @walk = Walk((@walk.number + Random.below(planting.walk_count - 1)) % planting.walk_count + 1)
+  router.replace("?walk={@walk.number}")
+  @shows_summary = false
+  visit(:meadow)
+}
+
+pub fn visit(hillside: Hillside) {
+  @hillside = hillside
+  @round = @walk.round_on(hillside)
+}
 
 // A hidden tab gets no frames, so a long gap counts as a short one, and no start is missed.
 const longest_frame_ms = 100.0

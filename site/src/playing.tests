@@ -31,3 +31,16 @@ pub fn answer(tab: BrowserTab, bearing: Int, letter: Str) {
   tab.click("Turbine {letter}")
   tab.click("Reveal the front")
 }
+
+// These answers to walk 7 score 90, 40, 82, 16 and 100, against winds from 252°, 14°, 283°, 229°
+// and 177°, where B, C, B, C and C wake first.
+const answers = [(244, "B"), (356, "A"), (271, "B"), (259, "A"), (178, "C")]
+
+// Plays from the first of these hillsides up to the replay of the last.
+pub fn play_hillsides(tab: BrowserTab, from: Int, to: Int) {
+  for i in from..=to {
+    if i > from { tab.click("Next hillside") }
+    watch(tab)
+    answer(tab, answers[i].0, answers[i].1)
+  }
+}

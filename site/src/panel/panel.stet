@@ -6,22 +6,28 @@ import ../rules/turbine { Weight }
 import ../scene/machines { Machine }
 import ../words
 import ./answer { Answer }
+import ./summary { Summary }
 import ./verdict { Verdict }
 
 pub view Panel() {
-  <section class="panel">
-    <hgroup>
-      <p class="eyebrow">"Hillside {Int(game.hillside) + 1} of {Hillside.all.size}"</p>
-      <h2>{game.hillside.title}</h2>
-    </hgroup>
-    match game.phase {
-      :still => <Invitation/>
-      :watching => <Watching/>
-      :answering => <Answer/>
-      :revealed(guess) => <Verdict guess={guess}/>
-    }
+  // The panel takes the focus when the button that had it goes.
+  <section class="panel" tabindex="-1">
+    if game.shows_summary { <Summary/> } else { <Guide/> }
     <Delays/>
   </section>
+}
+
+view Guide() {
+  <hgroup>
+    <p class="eyebrow">"Hillside {Int(game.hillside) + 1} of {Hillside.all.size}"</p>
+    <h2>{game.hillside.title}</h2>
+  </hgroup>
+  match game.phase {
+    :still => <Invitation/>
+    :watching => <Watching/>
+    :answering => <Answer/>
+    :revealed(guess) => <Verdict guess={guess}/>
+  }
 }
 
 view Invitation() {
@@ -31,7 +37,7 @@ view Invitation() {
     <li><b>"Draw"</b>" the way the wind went."</li>
     <li><b>"Predict"</b>" which turbine in the fog wakes next."</li>
   </ol>
-  <button class="primary" autofocus on.click={game.play_or_pause()}>
+  <button class="primary" on.click={game.play_or_pause()}>
     <Icon name={icons.wind}/>"Let the wind come"
   </button>
 }

@@ -1,4 +1,5 @@
 // How the answer went.
+import icons { Icon }
 import ../game
 import ../rules/score { Guess, Score }
 import ../words
@@ -32,6 +33,12 @@ pub view Verdict(guess: Guess) {
     </dl>
   </div>
   <Gauge miss={@result.miss}/>
+
+  // The second half of a double click on "Reveal the front" mustn't skip the replay.
+  <button class="primary" on.click={if event.click_count < 2 { game.walk_on() }}>
+    if game.walk.ahead() is none { "See how you did" } else { "Next hillside" }
+    <Icon name={icons.arrow_right}/>
+  </button>
 }
 
 fn pick_sentence(guess: Guess, result: Score) -> Text {
