@@ -1,4 +1,5 @@
 import icons { Icon }
+import widgets/toasts
 import ./game
 import ./rules/hillsides { Hillside }
 import ./panel/panel { Panel }
@@ -16,6 +17,7 @@ view Page() {
       <div class="stage"><Scene/><Timeline/></div>
       <Panel/>
     </main>
+    <toasts.ToastList/>
   </div>
 }
 

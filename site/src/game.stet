@@ -1,5 +1,6 @@
 // The state of the game, and all that can change it.
 import router
+import storage
 import ./rules/compass { Bearing }
 import ./rules/hillsides { Hillside }
 import ./rules/planting { WalkNumber }
@@ -8,11 +9,16 @@ import ./rules/score { Pick }
 import ./rules/starts
 import ./rules/walk { Walk }
 
-pub var walk = Walk(linked_number() else random_number())
-pub var hillside = Hillside.meadow
-pub var round = @walk.round_on(@hillside)
-pub var shows_summary = false
+// Each tab has a walk of its own, which outlasts a reload. The game goes on if it can't be saved.
+live saved_walk = storage.slot<Walk?>("walk", none, area: :tab, shows_notice: false)
+live saved_best = storage.slot("best", 0, shows_notice: false)
 
+pub var walk = first_walk(@saved_walk.value)
+pub var hillside = @walk.ahead() else Hillside.spur
+pub var round = @walk.round_on(@hillside)
+pub var shows_summary = @walk.ahead() is none
+
+pub live best = @saved_best.value
 pub live scores = @walk.scores()
 pub live total = @scores.sum(result => result.points())
 
@@ -32,7 +38,10 @@ fn linked_number() -> WalkNumber? {
   WalkNumber.of(try text.to_int())
 }
 
-fn random_number() -> WalkNumber { 1 + Random.below(planting.walk_count) }
+fn first_walk(saved: Walk?) -> Walk {
+  number = linked_number() else saved?.number else (1 + Random.below(planting.walk_count))
+  if saved is some(walk) and walk.number == number { walk } else { Walk(number) }
+}
 
 pub fn play_or_pause() {
   if @round.is_playing { @round.stop() } else { @round.play() }
@@ -47,7 +56,11 @@ pub fn choose(pick: Pick) { @round.choose(pick) }
 pub fn reveal_front() {
   guess = @round.reveal_front() else return
   @walk.record(@hillside, guess)
+  @saved_walk.set(@walk)
+  if @walk.ahead() is none { record_best(@total) }
 }
+
+fn record_best(total: Int) { @saved_best.change(it => it = max(it, total)) }
 
 // Goes on from a replay, to the next hillside or to the summary.
 pub fn walk_on() {
@@ -57,6 +70,7 @@ pub fn walk_on() {
 // The number is random, but never the one just walked.
 pub fn new_walk() {
   @walk = Walk((@walk.number + Random.below(planting.walk_count - 1)) % planting.walk_count + 1)
+  @saved_walk.set(@walk)
   router.replace("?walk={@walk.number}")
   @shows_summary = false
   visit(:meadow)

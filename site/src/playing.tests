@@ -15,6 +15,12 @@ pub fn watch(tab: BrowserTab) {
   wait(15s)
 }
 
+// Drags the clock to its end, which is much quicker than running every frame.
+pub fn skip_gust(tab: BrowserTab) {
+  tab.click("Let the wind come")
+  tab.type("Time", tab.attribute("Time", "max") else panic("the clock has no end"))
+}
+
 pub fn turning_count(tab: BrowserTab) -> Int { tab.count(css("#farm .turning")) }
 
 pub fn point_to(tab: BrowserTab, x: Int, y: Int) { tab.point_at(css("#farm"), F64(x), F64(y)) }
@@ -40,7 +46,7 @@ const answers = [(244, "B"), (356, "A"), (271, "B"), (259, "A"), (178, "C")]
 pub fn play_hillsides(tab: BrowserTab, from: Int, to: Int) {
   for i in from..=to {
     if i > from { tab.click("Next hillside") }
-    watch(tab)
+    skip_gust(tab)
     answer(tab, answers[i].0, answers[i].1)
   }
 }

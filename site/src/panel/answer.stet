@@ -1,7 +1,7 @@
 // The two halves of an answer. Each can be given here or on the hillside.
 import icons { Icon }
 import ../game
-import ../rules/compass { Turn }
+import ../rules/compass { Bearing, Turn }
 import ../rules/score { Pick }
 import ../words
 
@@ -16,6 +16,9 @@ pub view Answer() {
     "Reveal the front"
   </button>
 }
+
+// Until there's an arrow the slider rests below 0, or moving it to due north would be no move.
+const undrawn = -1
 
 fn nudge(degrees: Turn) { game.aim(compass.turned(game.round.arrow else 0, degrees)) }
 
@@ -36,10 +39,10 @@ view Direction() {
         type="range"
         aria-label="Wind from"
         aria-valuetext={@arrow.map(bearing => words.wind(bearing)) else "not drawn"}
-        min="0"
+        min={if @arrow is none { undrawn } else { 0 }}
         max="359"
-        value={@arrow else 0}
-        on.input={game.aim(value)}
+        value={@arrow else undrawn}
+        on.input={game.aim(Bearing.of(value))}
       />
       <button class="icon" aria-label="Turn clockwise" on.click={nudge(1)}>
         <Icon name={icons.rotate_cw}/>

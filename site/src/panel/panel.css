@@ -1,12 +1,13 @@
 .panel { display: flex; flex-direction: column; gap: 1rem; padding: 1.25rem 1.5rem; overflow-y: auto; counter-reset: step }
-.panel p { margin: 0 }
+p { margin: 0 }
+.panel > :global(*) { flex: none }
 .panel:focus { outline: none }
 .panel :global(h2) { font-size: 1.9rem; font-weight: 600; line-height: 1.15 }
 .lesson { font-size: 1.1rem; line-height: 1.5 }
 
 .plan { display: grid; gap: 0.4rem; margin: 0; padding-left: 1.3rem }
 .count { font: 600 1.6rem var(--font-heading); color: var(--primary-text) }
-.panel :global(button.primary) { flex: none; min-height: 2.9rem; font-size: 1.05rem }
+.panel :global(button.primary) { min-height: 2.9rem; font-size: 1.05rem }
 
 .panel :global(.eyebrow) {
   font-size: 0.75rem;

@@ -11,3 +11,4 @@
 circle { fill: #dcebc6 }
 .slice { fill: var(--shape); opacity: 0.45 }
 .needle { fill: none; stroke: var(--tone); stroke-width: 2.2; stroke-linecap: round; stroke-linejoin: round }
+.best { margin: -0.7rem 0 -0.4rem; font-size: 0.9rem; color: var(--muted-foreground) }

@@ -7,6 +7,7 @@ import ../rules/pull
 import ../rules/score { Score }
 import ../scene/fan
 import ../words
+import ./sharing { ShareButton }
 
 table rank(total: Int) -> Str {
   460..=500 => "Wind reader"
@@ -22,6 +23,10 @@ pub view Summary() {
     <h2>{rank(game.total)}</h2>
   </hgroup>
   <p class="final"><b>"{game.total}"</b>" of {Hillside.all.size * score.full_points} points"</p>
+  <p class="best">
+    if game.total >= game.best { "That's your best yet." } else { "Your best is {game.best}." }
+    " Choose a hillside to see it again."
+  </p>
   <ol class="legs">
     for i, result in game.scores key i {
       <li><Leg hillside={Hillside.all[i]} result={result}/></li>
@@ -30,6 +35,7 @@ pub view Summary() {
   <button class="primary" on.click={if event.click_count < 2 { game.new_walk() }}>
     <Icon name={icons.footprints}/>"Take a new walk"
   </button>
+  <ShareButton/>
 }
 
 view Leg(hillside: Hillside, result: Score) {

@@ -1,4 +1,5 @@
 // What a player answers, and what it's worth.
+import json { Json }
 import ./compass { Bearing, Turn }
 import ./farm { Farm }
 
@@ -14,6 +15,7 @@ pub const points_per_degree = 2
 pub type Pick = Int where 0 <= it < 4
 
 pub data Guess { bearing: Bearing, pick: Pick }
+pub Guess is Json
 
 // `miss` turns the true wind to the player's.
 pub data Score { miss: Turn, is_pick_right: Bool }

@@ -1,4 +1,5 @@
 // A walk is one game: five hillsides, answered in order.
+import json { Json }
 import ./hillsides { Hillside }
 import ./planting { WalkNumber }
 import ./round { Round }
@@ -6,6 +7,8 @@ import ./score { Guess, Score }
 
 pub type Walk { pub readonly number: WalkNumber, pub readonly guesses: List<Guess> }
   claim @guesses.size <= Hillside.all.size
+
+pub Walk is Json
 
 pub fn Walk.new(number: WalkNumber) -> Walk { Walk { number, guesses: [] } }
 

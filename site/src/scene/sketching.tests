@@ -92,3 +92,9 @@ test "the slider and its buttons turn the arrow, even across north" {
   tab.click("Turn anticlockwise")
   expect tab.attribute(css(".sketch"), "transform") == "translate(550 380) rotate(358)"
 }
+
+test "the slider's first move can be to due north" {
+  tab = ready_to_answer()
+  tab.type("Wind from", "0")
+  expect reading(tab) == "From the north, 0°"
+}

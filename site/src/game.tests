@@ -1,0 +1,59 @@
+import test_tabs { css, open_tab }
+import ./playing { answer, open_walk, play_hillsides, watch }
+
+with test_tabs
+
+test "a reload keeps the answers, and doesn't offer a revealed hillside again" {
+  tab = open_walk(7)
+  play_hillsides(tab, 0, 1)
+  if each(true, false) { tab.reload() } else { tab.visit("/") }
+  expect tab.is_visible("Hillside 3 of 5") and tab.texts(css(".total")) == ["130 points"]
+  play_hillsides(tab, 2, 4)
+  tab.reload()
+  expect tab.texts(css(".final")) == ["328 of 500 points"]
+}
+
+test "a link to another walk starts that one" {
+  tab = open_walk(7)
+  play_hillsides(tab, 0, 0)
+  tab.visit("/?walk=8")
+  expect tab.is_visible("Hillside 1 of 5") and tab.texts(css(".total")) == ["0 points"]
+}
+
+test "a broken link or a damaged save still gives a game" {
+  tab = open_tab("/")
+  tab.store(:tab, "walk", each("nonsense", `{"number":7,"guesses":[{"bearing":999,"pick":0}]}`))
+  tab.visit("/?walk={each("0", "10000", "gale", "")}")
+  expect tab.is_visible("Hillside 1 of 5") and tab.count(css(".turbine")) == 8
+}
+
+test "the game goes on when nothing can be saved" {
+  tab = open_walk(7)
+  tab.set_storage_full(true)
+  play_hillsides(tab, 0, 1)
+  expect tab.texts(css(".total")) == ["130 points"]
+}
+
+test "two tabs keep their own walks, and share the better total" {
+  (first, second) = (open_walk(7), open_walk(7))
+  play_hillsides(first, 0, 3)
+  play_hillsides(second, 0, 4)
+  second.click("See how you did")
+  expect second.has_text(css(".best"), "That's your best yet.")
+  first.click("Next hillside")
+  watch(first)
+  answer(first, 0, "A")
+  first.click("See how you did")
+  expect first.texts(css(".final")) == ["228 of 500 points"]
+  expect first.has_text(css(".best"), "Your best is 328.")
+}
+
+test "a challenge has the score and a link to the same walk" {
+  tab = open_walk(7)
+  play_hillsides(tab, 0, 4)
+  tab.click("See how you did")
+  tab.click("Challenge a friend")
+  lines = (tab.copied() else "").lines()
+  expect lines[1] == "90 + 40 + 82 + 16 + 100 = 328"
+  expect lines[2].starts_with("http") and lines[2].ends_with("/?walk=7")
+}
