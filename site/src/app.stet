@@ -1,22 +1,51 @@
 import icons { Icon }
+import widgets/shortcuts
 import widgets/toasts
 import ./game
+import ./help
 import ./rules/hillsides { Hillside }
 import ./panel/panel { Panel }
 import ./scene/scene { Scene }
 import ./scene/sketching
 import ./timeline { Timeline }
 
+var shows_help = false
+var listener = shortcuts.Listener()
+
+fn open_help() {
+  game.pause()
+  @shows_help = true
+}
+
+fn press_key(event: KeyEvent) {
+  if event.key == "Escape" { sketching.cancel() }
+  command = @listener.press(event, help.commands) else return
+  match command {
+    :play => game.play_or_pause()
+    :pick(pick) => game.choose(pick)
+    :help => open_help()
+  }
+}
+
 view Page() {
-  <div class="game" on.keydown.escape={sketching.cancel()}>
+  <div class="game" on.keydown={press_key(event)}>
     <header>
       <h1><Icon name={icons.wind}/>"Where the Gust Came From"</h1>
       <Progress/>
+      <button
+        class="ghost icon"
+        aria-label="How to play"
+        title="How to play"
+        on.click={open_help()}
+      >
+        <Icon name={icons.circle_question_mark}/>
+      </button>
     </header>
     <main>
       <div class="stage"><Scene/><Timeline/></div>
       <Panel/>
     </main>
+    if @shows_help { <help.Help on.close={@shows_help = false}/> }
     <toasts.ToastList/>
   </div>
 }

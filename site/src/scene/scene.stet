@@ -4,6 +4,7 @@ import ../rules/farm
 import ../rules/score { Pick }
 import ../words
 import ./arrows
+import ./caption { Caption }
 import ./fan { Fan }
 import ./fog { Fog }
 import ./frame
@@ -44,6 +45,7 @@ pub view Scene() {
       if game.has_watched { <Hidden/> }
       <Seen/>
     </svg>
+    <Caption/>
   </div>
 }
 

@@ -1,0 +1,24 @@
+.caption {
+  position: absolute;
+  top: 0.5rem;
+  left: 50%;
+  display: flex;
+  gap: 1.1em;
+  margin: 0;
+  padding: 0.25em 1em;
+  border-radius: 1.5em;
+  translate: -50%;
+  background: #ffffffd9;
+  color: var(--ink);
+  font-size: 0.9rem;
+  font-weight: 600;
+  white-space: nowrap;
+  pointer-events: none;
+}
+
+.swatch::before { content: ""; display: inline-block; width: 1em; height: 0.35em; margin-right: 0.4em; border-radius: 2px; background: var(--tone); vertical-align: middle }
+.wide-only { font-weight: 400 }
+
+@media (width < 640px), (height < 520px) {
+  .caption { top: 0.25rem; font-size: 0.7rem }
+}

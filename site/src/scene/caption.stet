@@ -1,0 +1,31 @@
+// A line in the sky that says what to do on the hillside, or what's drawn there.
+import ../game
+
+pub view Caption() {
+  match game.phase {
+    :still | :watching => {}
+    :answering => <Prompt/>
+    :revealed(_) => <Key/>
+  }
+}
+
+view Prompt() {
+  <p class="caption">
+    if game.round.arrow is none {
+      "Drag an arrow the way the wind went"
+    } else if game.round.pick is none {
+      "Now tap the turbine in the fog that wakes next"
+    } else {
+      "Happy with that? Reveal the front"
+    }
+  </p>
+}
+
+view Key() {
+  <p class="caption">
+    <span class="swatch wind">"True wind"</span>
+    <span class="swatch shape">"Farm's shape"</span>
+    <span class="swatch yours">"Your arrow"</span>
+    <span class="wide-only">"Each stripe is one second"</span>
+  </p>
+}
