@@ -1,4 +1,4 @@
-.game { display: grid; grid-template-rows: auto minmax(0, 1fr); height: 100dvh; min-height: 30rem }
+.game { display: grid; grid-template-rows: auto minmax(0, 1fr); height: 100dvh; min-height: 20rem }
 
 header {
   display: flex;
@@ -15,7 +15,7 @@ h1 { display: flex; align-items: center; gap: 0.5rem; margin: 0 auto 0 0; font-s
 .progress .scored { border-color: transparent; background: var(--primary); color: var(--primary-foreground) }
 .progress [aria-current] { outline: 2px solid var(--primary-text); outline-offset: 1px }
 .total { margin: 0; white-space: nowrap }
-main { display: grid; grid-template: minmax(0, 1fr) / minmax(0, 1fr) 24rem }
+main { display: grid; grid-template: minmax(0, 1fr) / minmax(0, 1fr) clamp(21rem, 30vw, 24rem) }
 .stage { display: grid; grid-template-rows: minmax(0, 1fr) auto }
 
 @media (width < 900px) and (orientation: portrait), (width < 640px) {

@@ -73,3 +73,13 @@ test "a double click reveals the front once, and stays on its replay" {
   expect tab.texts(css(".progress li")) == ["100", "·", "·", "·", "·"]
   expect tab.is_visible("Next hillside")
 }
+
+test "on a phone nothing overflows, and the hillside comes into view for the replay" {
+  tab = open_walk(7)
+  tab.resize(360, 640)
+  play_hillsides(tab, 0, 4)
+  expect tab.bounding_box(css("#farm")).y >= 0.0
+  expect not tab.overflows_horizontally(css("html"))
+  tab.click("See how you did")
+  expect not tab.overflows_horizontally(css("html"))
+}

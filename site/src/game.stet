@@ -47,6 +47,11 @@ pub fn play_or_pause() {
   if @round.is_playing { @round.stop() } else { @round.play() }
 }
 
+pub fn watch_again() {
+  @round.seek(@round.opening())
+  @round.play()
+}
+
 pub fn pause() { @round.stop() }
 
 pub fn seek(time: Int) { @round.seek(@zero + time) }

@@ -22,12 +22,12 @@ pub view Help(on.close) {
     <div class="help">
       <h2 tabindex="-1" autofocus>"How to play"</h2>
       <p>
-        "A straight edge of wind crosses the hill at a steady speed. Each turbine starts when the edge reaches its foot, plus the delay for its size. Rotors always face you, so only the times can tell you anything."
+        "A straight edge of wind crosses the hill at a steady speed. Each turbine starts when the edge reaches its foot, plus the delay for its size. Rotors always face you, whatever the wind."
       </p>
       <Example/>
       <p>
         <b>"The trick: "</b>
-        "take off the delays, and find two turbines that the wind reached together. The edge runs through both, and the wind blows square to it."
+        "take off the delays, and find two turbines that the wind reached at about the same time. The edge runs through both, and the wind blows square to it."
       </p>
       <p>
         "An arrow within {score.free_degrees}° earns {score.arrow_points} points, and each further degree costs {score.points_per_degree}. Naming the turbine in the fog that wakes first earns {score.pick_points}."

@@ -69,3 +69,14 @@ test "dragging the clock to its end goes straight on to the answer" {
   tab.type("Time", "44")
   expect turning_count(tab) == 8 and tab.is_visible("Draw the wind")
 }
+
+test "watching again starts from the calm, and keeps the answer so far" {
+  tab = open_walk(7)
+  watch(tab)
+  tab.type("Wind from", "200")
+  tab.type("Time", "20")
+  tab.click("Watch again")
+  expect turning_count(tab) == 0 and tab.count(css(".mark")) == 8
+  wait(10s)
+  expect turning_count(tab) == 8 and tab.value("Wind from") == "200"
+}

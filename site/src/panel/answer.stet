@@ -15,6 +15,7 @@ pub view Answer() {
   >
     "Reveal the front"
   </button>
+  <button on.click={game.watch_again()}><Icon name={icons.repeat}/>"Watch again"</button>
 }
 
 // Until there's an arrow the slider rests below 0, or moving it to due north would be no move.

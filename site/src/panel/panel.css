@@ -23,3 +23,9 @@ p { margin: 0 }
 .delays li { display: flex; align-items: end; gap: 0.3rem; margin: 0; font-size: 0.8rem; line-height: 1.3 }
 .delays svg { width: 2.1rem }
 .delays b { display: block; font-size: 0.95rem; color: var(--weight) }
+
+/* On a phone, the button that sets the wind going stays in reach. */
+@media (width < 640px) {
+  .panel { overflow: visible; padding: 1rem }
+  .cue { position: sticky; bottom: 0.75rem; box-shadow: 0 0 0 0.75rem var(--paper) }
+}

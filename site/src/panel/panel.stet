@@ -10,8 +10,14 @@ import ./summary { Summary }
 import ./verdict { Verdict }
 
 pub view Panel() {
+  task start_at_top {
+    restart on game.phase, game.shows_summary
+
+    Window.scroll("panel", 0, 0)
+  }
+
   // The panel takes the focus when the button that had it goes.
-  <section class="panel" tabindex="-1">
+  <section id="panel" class="panel" tabindex="-1">
     if game.shows_summary { <Summary/> } else { <Guide/> }
     <Delays/>
   </section>
@@ -37,7 +43,7 @@ view Invitation() {
     <li><b>"Draw"</b>" the way the wind went."</li>
     <li><b>"Predict"</b>" which turbine in the fog wakes next."</li>
   </ol>
-  <button class="primary" on.click={game.play_or_pause()}>
+  <button class="primary cue" on.click={game.play_or_pause()}>
     <Icon name={icons.wind}/>"Let the wind come"
   </button>
 }

@@ -25,7 +25,7 @@ pub view Summary() {
   <p class="final"><b>"{game.total}"</b>" of {Hillside.all.size * score.full_points} points"</p>
   <p class="best">
     if game.total >= game.best { "That's your best yet." } else { "Your best is {game.best}." }
-    " Choose a hillside to see it again."
+    " Pick a hillside to replay."
   </p>
   <ol class="legs">
     for i, result in game.scores key i {

@@ -8,7 +8,7 @@ import ./gauge { Gauge }
 table praise(miss: Int) -> Str {
   0..=3    => "Dead on."
   4..=10   => "Very close."
-  11..=20  => "Not far off."
+  11..=20  => "Roughly right."
   21..=134 => "The wind gave you the slip."
   else     => "Back to front. The arrow goes from early starts to late ones."
 }

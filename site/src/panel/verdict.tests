@@ -46,7 +46,7 @@ test "the hidden turbines sleep until the replay, where the winner wakes alone" 
   expect tab.texts(css(".hidden-label:has(.first) .letter")) == ["B"]
   tab.click("Play")
   wait(5s)
-  expect tab.texts(css(".hidden-label .time")) == ["6.3 s", "5.5 s", "6.3 s"]
+  expect tab.texts(css(".hidden-label .time")) == ["6.3 s", "1st: 5.5 s", "6.3 s"]
   expect tab.texts(css(".lettered")) == ["B", "A", "C"] and tab.count(css(".first")) == 1
 }
 

@@ -1,2 +1,2 @@
-.rim { fill: none; stroke: var(--shape); stroke-width: 4; stroke-linecap: round; stroke-dasharray: 0 10 }
-.wedge { fill: var(--shape); opacity: 0.38 }
+.rim { fill: none; stroke: var(--shape); stroke-width: 5; stroke-linecap: round; stroke-dasharray: 0 10 }
+.wedge { fill: #d5b3ff; opacity: 0.75 }

@@ -10,11 +10,10 @@ text {
 .badge { fill: #40596b; stroke: white; stroke-width: 2.5 }
 .picked .badge { fill: var(--yours) }
 .letter { fill: white; font-size: 20px }
-.first rect { fill: var(--wind) }
-.first text { fill: white }
 .delay rect { fill: var(--weight) }
 .delay text { font-size: 15px }
 .time rect { fill: var(--ink); opacity: 0.88 }
+.first rect { fill: var(--wind); stroke: white; stroke-width: 2; opacity: 1 }
 .time text { fill: white }
 .ripple { fill: none; stroke: white; stroke-width: 2; opacity: 0 }
 

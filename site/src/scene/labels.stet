@@ -1,6 +1,7 @@
 // What's written at a turbine's foot, which is the point where it feels the wind.
+import ../rules/ground
 import ../rules/starts { Start }
-import ../rules/turbine { Weight }
+import ../rules/turbine { Turbine }
 import ../words
 
 pub view SeenLabel(start: Start, order: Int, is_turning: Bool) {
@@ -19,7 +20,7 @@ pub view SeenLabel(start: Start, order: Int, is_turning: Bool) {
       } else {
         <circle class="foot" r="6"/>
       }
-      <Delay weight={turbine.weight}/>
+      <Delay turbine={turbine}/>
     </g>
   </g>
 }
@@ -35,35 +36,32 @@ pub view HiddenLabel(start: Start, letter: Str, is_picked: Bool, is_turning: Boo
     <g class="label">
       if is_turning {
         <circle class="ripple" r="14"/>
-        <Time time={start.time}/>
-        if is_first { <FirstFlag/> }
+        <Time time={start.time} is_first={is_first}/>
       }
       <rect class="badge" x="-16" y="-16" width="32" height="32" rx="8"/>
       <text class="letter">{letter}</text>
-      <Delay weight={turbine.weight}/>
+      <Delay turbine={turbine}/>
     </g>
   </g>
 }
 
-view FirstFlag() {
-  <g class="first" transform="translate(-40 -1)">
-    <rect x="-20" y="-12" width="40" height="24" rx="5"/>
-    <text>"1st"</text>
+view Time(time: Int, is_first: Bool = false) {
+  width = if is_first { 88 } else { 58 }
+
+  <g class="time" class.first={is_first} transform="translate(0 29)">
+    <rect x={-width / 2} y="-12" width={width} height="24" rx="12"/>
+    <text>"{if is_first { "1st: " } else { "" }}{words.tenths(time)} s"</text>
   </g>
 }
 
-view Time(time: Int) {
-  <g class="time" transform="translate(0 29)">
-    <rect x="-29" y="-12" width="58" height="24" rx="12"/>
-    <text>"{words.tenths(time)} s"</text>
-  </g>
-}
+view Delay(turbine: Turbine) {
+  // By the east edge it goes on the left, where a phone has room for it.
+  x = if turbine.spot.x > ground.width - 100 { -41 } else { 41 }
 
-view Delay(weight: Weight) {
-  if weight.delay > 0 {
-    <g class="delay" transform="translate(41 -1)">
+  if turbine.weight.delay > 0 {
+    <g class="delay" transform="translate({x} -1)">
       <rect x="-22" y="-11" width="44" height="22" rx="5"/>
-      <text>"+{words.tenths(weight.delay)}"</text>
+      <text>"+{words.tenths(turbine.weight.delay)}"</text>
     </g>
   }
 }
