@@ -83,3 +83,10 @@ test "on a phone nothing overflows, and the hillside comes into view for the rep
   tab.click("See how you did")
   expect not tab.overflows_horizontally(css("html"))
 }
+
+test "no run of clicks, keys and reloads breaks the page" {
+  set_time_limit(120s)
+  tab = open_walk(7)
+  play_hillsides(tab, 0, each(0, 2, 4))
+  tab.run_random_steps(60)
+}

@@ -133,17 +133,20 @@ fn by_position(turbines: [Turbine]) -> List<Turbine> {
 
 // A near miss should find the right turbine, and following a lopsided farm's shape should not.
 fn is_good_puzzle(hillside: Hillside, farm: Farm, pace: Int) -> Bool {
-  if not survives(farm, pace, forgiven_miss) or not survives(farm, pace, -forgiven_miss) {
-    return false
-  }
-
+  misses = [forgiven_miss, -forgiven_miss]
+  if misses.any(miss => lead_if_turned(farm, pace, miss) < near_tie) { return false }
   shape = pull.pull_of(farm).shape
   if not hillside.is_lopsided() { return shape.abs() < strong_pull / 2 }
-  shape.abs() >= strong_pull and not survives(farm, pace, shape)
+  shape.abs() >= strong_pull and lead_if_turned(farm, pace, shape) < -near_tie
 }
 
-// Whether the same hidden turbine would wake first if the wind were turned.
-fn survives(farm: Farm, pace: Int, miss: Turn) -> Bool {
+// A turned front is rounded, so a lead that's smaller than this could go either way.
+const near_tie = 10_000
+
+// How far the first hidden turbine would be ahead of the others if the wind were turned.
+fn lead_if_turned(farm: Farm, pace: Int, miss: Turn) -> Int {
   turned = Front.blowing(compass.turned(farm.front.bearing(), miss), pace)
-  farm.hidden.min_by(turbine => turbine.start(turned)) == farm.hidden[farm.first]
+  var starts = farm.hidden.map(turbine => turbine.start(turned))
+  winner = starts.remove(farm.first)
+  (starts.min() else panic("a farm hides at least two turbines")) - winner
 }

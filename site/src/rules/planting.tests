@@ -66,3 +66,25 @@ test "the wind changes from each hillside to the next" (number: WalkNumber) {
     expect compass.turn_between(winds[i - 1], winds[i]).abs() >= 50
   }
 }
+
+test "a small miss finds the right hidden turbine, and following a lopsided shape doesn't" {
+  set_time_limit(120s)
+  hillside = each(Hillside.all)
+  for number in 1..=walk_count {
+    farm = plant(number, hillside)
+    winner = farm.hidden[farm.first]
+    for miss in -4..=4 { expect first_if_turned(farm, miss) == winner }
+    if hillside.is_lopsided() {
+      expect first_if_turned(farm, pull.pull_of(farm).shape) != winner
+    }
+  }
+}
+
+fn first_if_turned(farm: Farm, degrees: Int) -> Turbine? {
+  (east, south, angle) = (F64(farm.front.east), F64(farm.front.south), F64(degrees).to_radians())
+  farm.hidden.min_by(
+    turbine => (east * angle.cos() - south * angle.sin()) * F64(turbine.spot.x)
+      + (east * angle.sin() + south * angle.cos()) * F64(turbine.spot.y)
+      + F64(turbine.weight.delay)
+  )
+}
