@@ -52,6 +52,10 @@ test "a walk adds up, and looking back at a hillside changes nothing" {
     "You +30°, shape +30°, wrong pick",
     "You +1°, shape +48°, right pick",
   ]
+  dial = "[aria-label='Replay Two Pastures']"
+  expect tab.attribute(css("{dial} g"), "transform") == "rotate(229)"
+  expect tab.attribute(css("{dial} .yours"), "transform") == "rotate(30) scale(0.75)"
+  expect tab.attribute(css("{dial} .slice"), "d") == "M0 0 V19 A19 19 0 0 1 -9 16 Z"
   tab.click("Replay The Long Ridge")
   expect tab.attribute(css(".paint"), "transform") == "rotate(283)"
   expect tab.attribute(css(".arrow.yours"), "transform") == "rotate(271)"

@@ -18,7 +18,7 @@ pub data Placement { head: Point, length: F64 }
 // The player's arrow, with the edge of wind that it implies. It pivots on its head, so the edge can
 // be laid on one turbine and swung onto another.
 pub view Sketch(bearing: Bearing, placement: Placement) {
-  (head, length) = (placement.head, placement.length)
+  (head, length) = (placement.head, placement.length.round())
 
   <g
     class="sketch yours"

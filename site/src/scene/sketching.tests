@@ -1,5 +1,5 @@
 import test_tabs { BrowserTab, css, open_blank_tab }
-import ../playing { drag_on_hill, open_walk, point_to, watch }
+import ../playing { answer, drag_on_hill, open_walk, point_to, watch }
 
 with test_tabs
 
@@ -97,4 +97,21 @@ test "the slider's first move can be to due north" {
   tab = ready_to_answer()
   tab.type("Wind from", "0")
   expect reading(tab) == "From the north, 0°"
+}
+
+test "the arrow runs from the press to the release, with its head at the release" {
+  tab = ready_to_answer()
+  drag_on_hill(tab, (700, 100), (700, 500))
+  expect tab.attribute(css(".sketch .arrow"), "transform") == "translate(0 -400)"
+  expect tab.attribute(css(".sketch .body"), "d") == "M-3 0 H3 V376 h9 L0 400 l-12 -24 h9 Z"
+}
+
+test "where an arrow was drawn is forgotten on the next hillside" {
+  tab = ready_to_answer()
+  drag_on_hill(tab, (700, 100), (700, 500))
+  answer(tab, 10, "A")
+  tab.click("Next hillside")
+  watch(tab)
+  tab.type("Wind from", "90")
+  expect tab.attribute(css(".sketch"), "transform") == "translate(550 380) rotate(90)"
 }
