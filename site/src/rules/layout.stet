@@ -45,9 +45,6 @@ pub proof fn broad_layout_fixes_the_front(spots: [Spot], one: Front, other: Fron
   (east, south) = (one.east - other.east, one.south - other.south)
   broad_layout_fits_no_narrow_strip(spots, east, south)
   prove east * east + south * south > 0
-  prove any a in spots {
-    any b in spots { gap(east, south, a, b) != 0 }
-  }
 }
 
 // How far `b` is beyond `a` in the direction (east, south), times the length of that direction.
