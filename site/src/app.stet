@@ -3,8 +3,8 @@ import widgets/shortcuts
 import widgets/toasts
 import ./game
 import ./help
-import ./rules/hillsides { Hillside }
 import ./panel/panel { Panel }
+import ./rules/hillsides { Hillside }
 import ./scene/scene { Scene }
 import ./scene/sketching
 import ./timeline { Timeline }

@@ -12,7 +12,7 @@ pub table Hillside | title: Str        | seen_count: Int | hidden_count: Int | h
 pub table lesson(hillside: Hillside) -> Str {
   :meadow   => "A straight edge of wind is about to cross this field. You won't see it, but the turbines will feel it."
   :iron     => "Bigger rotors are slow to stir. The wind reached them earlier than they let on."
-  :ridge    => "On a long farm, the starts run along it whatever the wind. Look for pairs that start together."
+  :ridge    => "On a long farm, the starts tend to run along it. Look for pairs that start close together."
   :pastures => "Two groups draw the eye along the line between them. The wind needn't have gone that way."
   :spur     => "Few witnesses, some of them slow, and badly placed. Trust nothing at first glance."
 }
