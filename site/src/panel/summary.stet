@@ -32,7 +32,7 @@ pub view Summary() {
       <li><Leg hillside={Hillside.all[i]} result={result}/></li>
     }
   </ol>
-  <button class="primary" on.click={if event.click_count < 2 { game.new_walk() }}>
+  <button class="primary" on.click={game.new_walk()}>
     <Icon name={icons.footprints}/>"Take a new walk"
   </button>
   <ShareButton/>

@@ -34,8 +34,7 @@ pub view Verdict(guess: Guess) {
   </div>
   <Gauge miss={@result.miss}/>
 
-  // The second half of a double click on "Reveal the front" mustn't skip the replay.
-  <button class="primary" on.click={if event.click_count < 2 { game.walk_on() }}>
+  <button class="primary" on.click={game.walk_on()}>
     if game.walk.ahead() is none { "See how you did" } else { "Next hillside" }
     <Icon name={icons.arrow_right}/>
   </button>
