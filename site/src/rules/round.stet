@@ -21,8 +21,30 @@ pub type Round {
 }
   // However the clock is played or dragged, it can't pass the pause until the answer is in.
   claim @phase is :revealed(_) or @clock <= @farm.pause
+  // Nothing is drawn or picked before the gust has been watched, and a replay shows its own answer.
+  claim match @phase {
+    :still | :watching => @arrow is none and @pick is none
+    :answering => if @pick is some(pick) { pick < @farm.hidden.size }
+    :revealed(guess) => @arrow == guess.bearing and @pick == guess.pick
+  }
+  // These cover any method that's added later, too.
+  claim every method { @farm == old @farm }
+  claim every method {
+    if old @phase is :revealed(_) { @phase == old @phase }
+  }
+  claim every method except [reveal_front] {
+    if @phase is :revealed(_) { old @phase is :revealed(_) }
+  }
+  // Only the player changes an answer that's half made, so watching again never loses it.
+  claim every method except [aim, choose] { @arrow == old @arrow and @pick == old @pick }
+  claim every method {
+    if old @phase == :answering { @phase is :answering | :revealed(_) }
+  }
 
 pub fn Round.new(take farm: Farm) -> Round {
+  claim result.phase == :still and result.farm == farm and not result.is_playing
+  claim every turbine in farm.seen + farm.hidden { not result.is_turning(turbine) }
+
   clock = first_start(farm) - hush
   Round { farm, phase: :still, clock }
 }
@@ -71,10 +93,16 @@ fn front_arrives(farm: Farm) -> Int {
 }
 
 pub fn Round.opening(self) -> Int {
+  // The clock goes back far enough to see every start.
+  claim every turbine in @farm.seen + @farm.hidden { result <= turbine.start(@farm.front) }
+
   if @is_revealed() { front_arrives(@farm) } else { first_start(@farm) - hush }
 }
 
 pub fn Round.closing(self) -> Int {
+  claim every turbine in @farm.seen { turbine.start(@farm.front) <= result }
+  claim every turbine in @farm.hidden { (turbine.start(@farm.front) <= result) == @is_revealed() }
+
   if not @is_revealed() { return @farm.pause }
   last = @farm.hidden.map(turbine => turbine.start(@farm.front)).max() else @farm.pause
   last + second / 2
@@ -82,6 +110,8 @@ pub fn Round.closing(self) -> Int {
 
 // Carries on from where the clock is, or from the opening if it has run out.
 pub fn Round.play(edit self) {
+  claim @is_playing and @phase != :still
+
   if @phase == :still { @phase = :watching }
   if @clock >= @closing() { @clock = @opening() }
   @is_playing = true
@@ -90,10 +120,17 @@ pub fn Round.play(edit self) {
 pub fn Round.stop(edit self) { @is_playing = false }
 
 pub fn Round.advance(edit self, elapsed: Int) {
+  // The player is asked for an answer just when the clock gets to the pause.
+  claim if old (@phase == :watching and @is_playing) {
+    (@phase == :answering) == (old @clock + elapsed >= @farm.pause)
+  }
+
   if @is_playing { @move_clock(@clock + elapsed) }
 }
 
 pub fn Round.seek(edit self, time: Int) {
+  claim if old @phase == :watching { (@phase == :answering) == (time >= @farm.pause) }
+
   if @phase == :still { return }
   @is_playing = false
   @move_clock(time)
@@ -108,10 +145,21 @@ fn Round.move_clock(edit self, time: Int) {
 }
 
 pub fn Round.aim(edit self, bearing: Bearing?) {
+  claim identical(
+    self,
+    if old @phase == :answering { Round { ..old self, arrow: bearing } } else { old self },
+  )
+
   if @phase == :answering { @arrow = bearing }
 }
 
 pub fn Round.choose(edit self, pick: Pick) {
+  claim if old @phase == :answering and pick < @farm.hidden.size {
+    identical(self, Round { ..old self, pick })
+  } else {
+    identical(self, old self)
+  }
+
   if @phase == :answering and pick < @farm.hidden.size { @pick = pick }
 }
 
