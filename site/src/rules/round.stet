@@ -79,6 +79,8 @@ pub proof fn fog_keeps_its_secret(round: Round) {
 // The page counts its seconds from here, since any other zero would say something about the front.
 pub fn first_start(farm: Farm) -> Int {
   claim result <= farm.pause
+  claim any turbine in farm.seen { turbine.start(farm.front) == result }
+  claim every turbine in farm.seen + farm.hidden { result <= turbine.start(farm.front) }
 
   first = farm.seen.min_by(turbine => turbine.start(farm.front)) else panic("no turbine is in view")
   first.start(farm.front)
