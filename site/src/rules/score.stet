@@ -21,21 +21,36 @@ pub Guess is Json
 pub data Score { miss: Turn, is_pick_right: Bool }
 
 pub fn judge(farm: Farm, guess: Guess) -> Score {
+  claim compass.turned(farm.front.bearing(), result.miss) == guess.bearing
+  claim result.is_pick_right == wakes_first(farm, guess.pick)
+
   Score {
     miss: compass.turn_between(farm.front.bearing(), guess.bearing),
     is_pick_right: guess.pick == farm.first,
   }
 }
 
+// This goes by the starts themselves, and not by the answer that the farm names.
+spec fn wakes_first(farm: Farm, pick: Pick) -> Bool {
+  pick < farm.hidden.size and every rival in farm.hidden {
+    farm.hidden[pick].start(farm.front) <= rival.start(farm.front)
+  }
+}
+
 pub fn Score.for_arrow(self) -> Int {
+  claim result == if @miss.abs() <= 3 { 70 } else { max(0, 70 - 2 * (@miss.abs() - 3)) }
+
   (arrow_points - points_per_degree * (@miss.abs() - free_degrees)).clamp(0, arrow_points)
 }
 
 pub fn Score.for_pick(self) -> Int {
+  claim result == if @is_pick_right { 30 } else { 0 }
+
   if @is_pick_right { pick_points } else { 0 }
 }
 
 pub fn Score.points(self) -> Int {
+  claim result - @for_arrow() == if @is_pick_right { 30 } else { 0 }
   claim 0 <= result <= 100
   claim (result == 100) == (@miss.abs() <= 3 and @is_pick_right)
 
@@ -46,4 +61,12 @@ pub proof fn better_answer_never_scores_less(better: Score, worse: Score) {
   require better.miss.abs() <= worse.miss.abs()
     and (better.is_pick_right or not worse.is_pick_right)
   claim better.points() >= worse.points()
+}
+
+// A player who reads the farm truly loses nothing, and one who has it all backward earns nothing.
+pub proof fn only_the_truth_pays(farm: Farm, guess: Guess) {
+  spec apart = (guess.bearing - farm.front.bearing()).abs()
+  spec points = judge(farm, guess).points()
+  claim (points == 100) == ((apart <= 3 or apart >= 357) and wakes_first(farm, guess.pick))
+  claim if 90 <= apart <= 270 and not wakes_first(farm, guess.pick) { points == 0 }
 }

@@ -7,13 +7,27 @@ import ./score { Guess, Score }
 
 pub type Walk { pub readonly number: WalkNumber, pub readonly guesses: List<Guess> }
   claim @guesses.size <= Hillside.all.size
+  // No method moves a walk to other farms, or changes or drops an answer that has been given.
+  claim every method {
+    @number == old @number
+      and @guesses.size >= old @guesses.size
+      and every i, guess in old @guesses { @guesses[i] == guess }
+  }
 
 pub Walk is Json
 
-pub fn Walk.new(number: WalkNumber) -> Walk { Walk { number, guesses: [] } }
+pub fn Walk.new(number: WalkNumber) -> Walk {
+  claim result.number == number and result.guesses.is_empty()
+
+  Walk { number, guesses: [] }
+}
 
 // The hillside that's to be answered next, unless the walk is over.
-pub fn Walk.ahead(self) -> Hillside? { Hillside.all.get(@guesses.size) }
+pub fn Walk.ahead(self) -> Hillside? {
+  claim every hillside: Hillside { (result == hillside) == (Int(hillside) == @guesses.size) }
+
+  Hillside.all.get(@guesses.size)
+}
 
 // A hillside counts once, and only in its turn.
 pub fn Walk.record(edit self, hillside: Hillside, guess: Guess) {
@@ -27,6 +41,13 @@ pub fn Walk.record(edit self, hillside: Hillside, guess: Guess) {
 }
 
 pub fn Walk.scores(self) -> List<Score> {
+  claim result.size == @guesses.size
+  claim every hillside: Hillside {
+    if @guesses.get(Int(hillside)) is some(guess) {
+      result[Int(hillside)] == score.judge(planting.plant(@number, hillside), guess)
+    }
+  }
+
   List.filled_by(
     @guesses.size,
     i => score.judge(planting.plant(@number, Hillside.all[i]), @guesses[i]),
@@ -35,6 +56,23 @@ pub fn Walk.scores(self) -> List<Score> {
 
 // A hillside that has been answered can only be replayed.
 pub fn Walk.round_on(self, hillside: Hillside) -> Round {
+  claim result.farm == planting.plant(@number, hillside)
+  claim if @guesses.get(Int(hillside)) is some(guess) {
+    result.phase == :revealed(guess)
+  } else {
+    result.phase == :still
+  }
+
   farm = planting.plant(@number, hillside)
   if @guesses.get(Int(hillside)) is some(guess) { Round.replay(farm, guess) } else { Round(farm) }
+}
+
+// The points that a hillside adds to the walk are always those that its replay shows.
+pub proof fn replay_agrees_with_the_walk(walk: Walk, hillside: Hillside) {
+  spec shown = walk.round_on(hillside)
+  claim if shown.phase is :revealed(guess) {
+    walk.scores().get(Int(hillside)) == score.judge(shown.farm, guess)
+  } else {
+    walk.scores().get(Int(hillside)) is none
+  }
 }
