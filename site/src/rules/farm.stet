@@ -99,3 +99,30 @@ pub proof fn no_fair_pick_loses(farm: Farm, pick: Int) {
     farm.hidden[pick].start(farm.front) <= rival.start(farm.front)
   }
 }
+
+// The rules above are stated with the code's own limits and helpers, and would follow a slip in
+// one. These say what a player is promised, in plain figures and of the turbines themselves.
+
+// In every direction (east, south), two of the turbines in view are at least 130 units apart.
+pub proof fn farm_is_never_nearly_a_line(farm: Farm, east: Int, south: Int) {
+  claim any a in farm.seen {
+    any b in farm.seen {
+      gap = east * (b.spot.x - a.spot.x) + south * (b.spot.y - a.spot.y)
+      gap * gap >= 130 * 130 * (east * east + south * south)
+    }
+  }
+
+  layout.broad_layout_fits_no_narrow_strip(spots_of(farm.seen), east, south)
+}
+
+// No other front would start the turbines in view with the same gaps between them.
+pub proof fn starts_fix_the_front(farm: Farm, other: Front) {
+  require other != farm.front
+  claim any a in farm.seen {
+    any b in farm.seen {
+      b.start(other) - a.start(other) != b.start(farm.front) - a.start(farm.front)
+    }
+  }
+
+  layout.broad_layout_fixes_the_front(spots_of(farm.seen), farm.front, other)
+}

@@ -18,6 +18,9 @@ pub fn Turbine.start(self, front: Front) -> Int {
   front.reaches(@spot) + @weight.delay
 }
 
+// These are the delays that the page and README.md give.
+claim Weight.light.delay == 0 and Weight.medium.delay == 500_000 and Weight.heavy.delay == 1_200_000
+
 // Nothing turns before the wind gets to it, and a heavier machine on the same spot is never sooner.
 pub proof fn weight_only_delays(spot: Spot, front: Front) {
   claim front.reaches(spot) <= Turbine { spot, weight: :light }.start(front)
