@@ -18,6 +18,18 @@ pub var hillside = @walk.ahead() else Hillside.spur
 pub var round = @walk.round_on(@hillside)
 pub var shows_summary = @walk.ahead() is none
 
+// A round can't change its own farm or answer, but the functions here replace it. The one on show
+// is always this hillside's, and it's revealed just if the walk has its answer.
+tested claim @round.farm == @planted
+
+tested claim match @round.phase {
+  :revealed(guess) => @walk.guesses.get(Int(@hillside)) == guess
+  else => @walk.ahead() == @hillside
+}
+
+// Only the claim reads this, which would otherwise plant the farm again on every frame of a test.
+live planted = planting.plant(@walk.number, @hillside)
+
 pub live best = @saved_best.value
 pub live scores = @walk.scores()
 pub live total = @scores.sum(result => result.points())
