@@ -27,6 +27,28 @@ test "a broken link or a damaged save still gives a game" {
   expect tab.is_visible("Hillside 1 of 5") and tab.count(css(".turbine")) == 8
 }
 
+fn saved_walk_7(guess: Str, count: Int) -> Text {
+  `{"number":7,"guesses":[` + List.filled(count, Text(guess)).join(",") + "]}"
+}
+
+test "a save with an answer for each hillside is taken up, and one with more is dropped" {
+  tab = open_walk(7)
+  tab.store(:tab, "walk", saved_walk_7(`{"bearing":252,"pick":1}`, 5))
+  tab.reload()
+  expect tab.texts(css(".progress li")) == ["100", "0", "44", "30", "0"]
+  tab.store(:tab, "walk", saved_walk_7(`{"bearing":252,"pick":1}`, 6))
+  tab.reload()
+  expect tab.is_visible("Hillside 1 of 5") and tab.texts(css(".total")) == ["0 points"]
+}
+
+test "a saved pick of a turbine that isn't there is just a wrong pick" {
+  tab = open_walk(7)
+  tab.store(:tab, "walk", saved_walk_7(`{"bearing":252,"pick":3}`, 5))
+  tab.reload()
+  tab.click("Replay Open Meadow")
+  expect tab.texts(css(".progress li"))[0] == "70" and tab.count(css(".picked")) == 0
+}
+
 test "the game goes on when nothing can be saved" {
   tab = open_walk(7)
   tab.set_storage_full(true)

@@ -76,3 +76,8 @@ pub proof fn replay_agrees_with_the_walk(walk: Walk, hillside: Hillside) {
     walk.scores().get(Int(hillside)) is none
   }
 }
+
+// A reload brings back the same farms and the same answers.
+pub proof fn saved_walk_reads_back(walk: Walk) {
+  claim json.try_decode<Walk>(json.encode(walk)) == walk
+}
