@@ -35,19 +35,55 @@ test "every farm of every walk gets planted, and can be solved from what's shown
   for number in 1..=walk_count { expect_solvable(plant(number, hillside)) }
 }
 
-test "a farm suits its hillside" (number: WalkNumber, hillside: Hillside) {
-  farm = plant(number, hillside)
-  expect farm.seen.size == hillside.seen_count and farm.hidden.size == hillside.hidden_count
-  expect farm.seen.any(turbine => turbine.weight == :heavy) == hillside.has_heavy
-  shape = pull.pull_of(farm).shape.abs()
-  expect if hillside.is_lopsided() { 18 <= shape < 90 } else { shape < 9 }
+test "every farm suits its hillside, and the last three pull at least 18°" {
+  set_time_limit(120s)
+  hillside = each(Hillside.all)
+  for number in 1..=walk_count {
+    farm = plant(number, hillside)
+    expect farm.seen.size == hillside.seen_count and farm.hidden.size == hillside.hidden_count
+    expect (farm.seen + farm.hidden).any(turbine => turbine.weight != :light) == hillside.has_heavy
+    expect farm.seen.any(turbine => turbine.weight == :heavy) == hillside.has_heavy
+    pulled = pull.pull_of(farm)
+    shape = pulled.shape.abs()
+    expect if Int(hillside) >= 2 { 18 <= shape < 90 } else { shape < 9 }
+
+    // Planting goes by `pull_of` too, so that's checked here. Each figure is the difference of two
+    // bearings in whole degrees, and so may be a degree from the exact angle.
+    expect F64(pulled.shape).is_near(plain_pull(farm, has_delays: false), 1.0)
+    expect F64(pulled.shape + pulled.weight).is_near(plain_pull(farm, has_delays: true), 1.0)
+  }
 }
 
-test "no two turbines crowd each other" (number: WalkNumber, hillside: Hillside) {
-  farm = plant(number, hillside)
-  spots = farm.seen.map(turbine => turbine.spot) + farm.hidden.map(turbine => turbine.spot)
-  for i, a in spots {
-    for b in spots[..i] { expect (a.x - b.x).abs() >= 112 or (a.y - b.y).abs() >= 132 }
+// The degrees clockwise from the wind to an arrow from the early turbines to the late ones. This
+// works along and across the wind, and shares nothing with pull.stet.
+fn plain_pull(farm: Farm, has_delays: Bool) -> F64 {
+  (east, south) = (farm.front.east, farm.front.south)
+  var along = 0.0, across = 0.0
+  for a in farm.seen {
+    for b in farm.seen {
+      (x, y) = (b.spot.x - a.spot.x, b.spot.y - a.spot.y)
+      delay = if has_delays { b.weight.delay - a.weight.delay } else { 0 }
+      later = F64(east * x + south * y + delay)
+      along += later * F64(east * x + south * y)
+      across += later * F64(east * y - south * x)
+    }
+  }
+
+  across.atan2(along).to_degrees()
+}
+
+test "no two turbines crowd each other, or are labelled with the same start" {
+  set_time_limit(120s)
+  hillside = each(Hillside.all)
+  for number in 1..=walk_count {
+    farm = plant(number, hillside)
+    spots = farm.seen.map(turbine => turbine.spot) + farm.hidden.map(turbine => turbine.spot)
+    for i, a in spots {
+      for b in spots[..i] { expect (a.x - b.x).abs() >= 112 or (a.y - b.y).abs() >= 132 }
+    }
+
+    times = farm.seen.map(turbine => turbine.start(farm.front)).sorted()
+    for i in 1..times.size { expect times[i] - times[i - 1] >= 150_000 }
   }
 }
 
@@ -60,10 +96,13 @@ test "winds come from all round, and every letter gets its share of wins" {
   for letter in 0..4 { expect farms.count(farm => farm.first == letter) > 100 }
 }
 
-test "the wind changes from each hillside to the next" (number: WalkNumber) {
-  winds = Hillside.all.map(hillside => plant(number, hillside).front.bearing())
-  for i in 1..winds.size {
-    expect compass.turn_between(winds[i - 1], winds[i]).abs() >= 50
+test "the wind changes from each hillside to the next" {
+  set_time_limit(120s)
+  for number in 1..=walk_count {
+    winds = Hillside.all.map(hillside => plant(number, hillside).front.bearing())
+    for i in 1..winds.size {
+      expect compass.turn_between(winds[i - 1], winds[i]).abs() >= 50
+    }
   }
 }
 
@@ -74,7 +113,7 @@ test "a small miss finds the right hidden turbine, and following a lopsided shap
     farm = plant(number, hillside)
     winner = farm.hidden[farm.first]
     for miss in -4..=4 { expect first_if_turned(farm, miss) == winner }
-    if hillside.is_lopsided() {
+    if Int(hillside) >= 2 {
       expect first_if_turned(farm, pull.pull_of(farm).shape) != winner
     }
   }
