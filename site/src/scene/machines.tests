@@ -1,5 +1,7 @@
 import test_tabs { BrowserTab, css }
-import ../playing { open_walk, skip_gust }
+import ../playing { answer, open_walk, skip_gust }
+import ../rules/hillsides { Hillside }
+import ../rules/turbine { Weight }
 
 with test_tabs
 
@@ -36,5 +38,35 @@ test "every rotor is drawn the same way, whatever the wind" {
     (turning, hidden) = (blade_shapes(tab, "#farm .turning"), blade_shapes(tab, ".fogbound"))
     expect (still.size, turning.size, hidden.size) == (8, 8, 3)
     for shape in still + turning + hidden { expect are_alike(shape, usual) }
+  }
+}
+
+// site/test/rotors.mjs does this with the rotors spinning, which a page test can't follow.
+test "rotors of each size are alike on every hillside, before, during and after the gust" {
+  set_time_limit(120s)
+  tab = open_walk(each(3, 7))
+  tab.set_reduced_motion(true)
+  var usual = Map<Weight, List<F64>>()
+  for hillside in Hillside.all {
+    if hillside != :meadow { tab.click("Next hillside") }
+    expect_usual_rotors(tab, edit usual)
+    skip_gust(tab)
+    expect_usual_rotors(tab, edit usual)
+    answer(tab, 0, "A")
+    tab.type("Time", tab.attribute("Time", "max") else panic("the clock has no end"))
+    expect_usual_rotors(tab, edit usual)
+  }
+
+  expect usual.size == 3
+}
+
+// The first rotor that's seen of each size becomes the usual one.
+fn expect_usual_rotors(tab: BrowserTab, edit usual: Map<Weight, List<F64>>) {
+  for weight in Weight.all {
+    machines = "#farm .machine.{weight.name}-weight"
+    if tab.count(css(machines)) == 0 { continue }
+    for shape in blade_shapes(tab, machines) {
+      expect are_alike(shape, usual.get_or_insert(weight, shape))
+    }
   }
 }

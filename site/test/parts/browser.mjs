@@ -1,0 +1,135 @@
+// Plays the built site in Chromium, for what a page test can't see: its CSS animations stand still,
+// and it has no way to read the whole of the markup.
+import { spawn } from "node:child_process";
+import { once } from "node:events";
+import { mkdtempSync, readFileSync, rmSync } from "node:fs";
+import { createServer } from "node:http";
+import { tmpdir } from "node:os";
+import { extname, join } from "node:path";
+
+const types = { ".html": "text/html", ".css": "text/css", ".js": "text/javascript" };
+
+function serveFile(request, response) {
+  const { pathname } = new URL(request.url, "http://127.0.0.1");
+  const file = join(process.env.SITE, pathname === "/" ? "index.html" : pathname);
+  try {
+    const body = readFileSync(file);
+    response.writeHead(200, { "content-type": types[extname(file)] ?? "image/svg+xml" }).end(body);
+  } catch {
+    response.writeHead(404).end();
+  }
+}
+
+// `send` gives a DevTools command, and `heard` waits for an event. Each message ends in a zero byte.
+function connect(chromium) {
+  const waiting = new Map();
+  let unread = "", lastId = 0;
+  chromium.stdio[4].setEncoding("utf8").on("data", (text) => {
+    const messages = (unread + text).split("\0");
+    unread = messages.pop();
+    for (const message of messages.map((it) => JSON.parse(it))) {
+      waiting.get(message.id ?? message.method)?.(message);
+    }
+  });
+
+  const heard = (key) => new Promise((resolve) => waiting.set(key, resolve));
+  const send = async (method, params = {}, sessionId = undefined) => {
+    const id = ++lastId;
+    chromium.stdio[3].write(JSON.stringify({ id, method, params, sessionId }) + "\0");
+    const reply = await heard(id);
+    if (reply.error) throw new Error(`${method}: ${reply.error.message}`);
+    return reply.result;
+  };
+
+  return { send, heard };
+}
+
+// This runs in the page. It returns what `look` finds at each stage of each hillside.
+async function playWalk(look) {
+  const find = async (selector, text = "") => {
+    for (let tries = 0; tries < 3000; tries++) {
+      const found = [...document.querySelectorAll(selector)].find((it) => it.textContent.includes(text));
+      if (found) return found;
+      await new Promise((resolve) => setTimeout(resolve, 10));
+    }
+    throw new Error(`never saw ${selector} ${text}`);
+  };
+
+  const click = async (selector, text) => (await find(`${selector}:enabled`, text)).click();
+  const slide = async (label, share) => {
+    const slider = await find(`[aria-label='${label}']:enabled`);
+    slider.value = Math.round(Number(slider.min) + share * (slider.max - slider.min));
+    slider.dispatchEvent(new Event("input", { bubbles: true }));
+    await new Promise(requestAnimationFrame);
+  };
+
+  const looks = [];
+  for (let hillside = 1; hillside <= 5; hillside++) {
+    const record = (stage) => looks.push({ hillside, stage, found: look() });
+    await find(".eyebrow", `Hillside ${hillside} of 5`);
+    record("still");
+    await click("button", "Let the wind come");
+    await slide("Time", 0.6);
+    record("watching");
+    await slide("Time", 1);
+    await slide("Wind from", 0.5);
+    await click("[aria-label='Turbine A']");
+    await find(".picked");
+    record("answering");
+    await click("button", "Reveal the front");
+    await find(".paint");
+    await slide("Time", 1);
+    record("revealed");
+    if (hillside < 5) await click("button", "Next hillside");
+  }
+
+  return looks;
+}
+
+// Plays each walk, and calls `look` in the page at each stage. It may use nothing from outside itself.
+export async function lookAtWalks(numbers, look) {
+  const server = createServer(serveFile).listen(0, "127.0.0.1");
+  await once(server, "listening");
+  const profile = mkdtempSync(join(tmpdir(), "gust-"));
+  const flags = ["--headless", "--disable-background-networking", "--remote-debugging-pipe"];
+  flags.push(`--user-data-dir=${profile}`);
+
+  // Chromium's sandbox doesn't work for root.
+  if (process.getuid?.() === 0) flags.push("--no-sandbox");
+  const chromium = spawn(process.env.CHROME_PATH ?? "chromium", flags, {
+    stdio: ["ignore", "ignore", "ignore", "pipe", "pipe"],
+    timeout: 300_000,
+  });
+
+  // If Chromium goes, so does the server, and node then fails on the command that got no reply.
+  const closed = once(chromium, "close").finally(() => server.close());
+  const { send, heard } = connect(chromium);
+  try {
+    const looks = [];
+    for (const number of numbers) {
+      const { targetId } = await send("Target.createTarget", { url: "about:blank" });
+      const { sessionId } = await send("Target.attachToTarget", { targetId, flatten: true });
+      const features = [{ name: "prefers-reduced-motion", value: "no-preference" }];
+      await send("Emulation.setEmulatedMedia", { features }, sessionId);
+      const url = `http://127.0.0.1:${server.address().port}/?walk=${number}`;
+      await send("Page.enable", {}, sessionId);
+      const loaded = heard("Page.loadEventFired");
+      await send("Page.navigate", { url }, sessionId);
+      await loaded;
+      const call = { expression: `(${playWalk})(${look})`, awaitPromise: true, returnByValue: true };
+      const { result, exceptionDetails } = await send("Runtime.evaluate", call, sessionId);
+      if (exceptionDetails) throw new Error(`walk ${number}: ${result.description}`);
+      for (const it of result.value) {
+        looks.push({ ...it, where: `walk ${number}, hillside ${it.hillside}, ${it.stage}` });
+      }
+
+      await send("Target.closeTarget", { targetId });
+    }
+
+    return looks;
+  } finally {
+    send("Browser.close");
+    await closed;
+    rmSync(profile, { recursive: true, force: true, maxRetries: 5 });
+  }
+}
