@@ -44,8 +44,10 @@ function connect(chromium) {
   return { send, heard };
 }
 
-// This runs in the page. It returns what `look` finds at each stage of each hillside.
-async function playWalk(look) {
+const everyStage = ["still", "watching", "answering", "revealed"];
+
+// This runs in the page. It returns what `look` finds at these stages of each hillside.
+async function playWalk(look, stages) {
   const find = async (selector, text = "") => {
     for (let tries = 0; tries < 3000; tries++) {
       const found = [...document.querySelectorAll(selector)].find((it) => it.textContent.includes(text));
@@ -65,7 +67,7 @@ async function playWalk(look) {
 
   const looks = [];
   for (let hillside = 1; hillside <= 5; hillside++) {
-    const record = (stage) => looks.push({ hillside, stage, found: look() });
+    const record = (stage) => stages.includes(stage) && looks.push({ hillside, stage, found: look() });
     await find(".eyebrow", `Hillside ${hillside} of 5`);
     record("still");
     await click("button", "Let the wind come");
@@ -87,7 +89,7 @@ async function playWalk(look) {
 }
 
 // Plays each walk, and calls `look` in the page at each stage. It may use nothing from outside itself.
-export async function lookAtWalks(numbers, look) {
+export async function lookAtWalks(numbers, look, stages = everyStage) {
   const server = createServer(serveFile).listen(0, "127.0.0.1");
   await once(server, "listening");
   const profile = mkdtempSync(join(tmpdir(), "gust-"));
@@ -116,7 +118,8 @@ export async function lookAtWalks(numbers, look) {
       const loaded = heard("Page.loadEventFired");
       await send("Page.navigate", { url }, sessionId);
       await loaded;
-      const call = { expression: `(${playWalk})(${look})`, awaitPromise: true, returnByValue: true };
+      const expression = `(${playWalk})(${look}, ${JSON.stringify(stages)})`;
+      const call = { expression, awaitPromise: true, returnByValue: true };
       const { result, exceptionDetails } = await send("Runtime.evaluate", call, sessionId);
       if (exceptionDetails) throw new Error(`walk ${number}: ${result.description}`);
       for (const it of result.value) {
