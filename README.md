@@ -13,54 +13,95 @@ one that the farm's shape suggested. A walk is five hillsides, worth 100 points 
 panel do all that the pointer does, and `?` lists the keys.
 
     stet run --watch    # serves it at http://127.0.0.1:8080
-    stet test
+    stet test --scripts # the scripts in site/test need node and Chromium
     stet prove
     stet release        # writes the site to site/dist
 
 It's written in Stet, whose pages are experimental, and it has been tried only in Chromium.
 
+## An open question
+
+**Should the still farm be a hint?** It's set upwind, to leave room for the hidden turbines, so the
+first screen gives away the rough direction before anything turns. The brief doesn't forbid that,
+and moving the farms would change every link that's been shared, so they stay where they are.
+
+These guesses read no start at all. They're averaged over every walk, and a test keeps the figures
+true. A cleverer guess may do better. A blind arrow earns about 8 of 70, and a blind pick is right
+about one time in three, or in four on the last two hillsides.
+
+| Hillside | Arrow from the farm's middle to the map's | To the hidden turbines' middle | Nearest hidden turbine wakes first |
+|-|-:|-:|-:|
+| Open Meadow | 51 of 70 | 36 of 70 | 42% |
+| Old Iron | 52 | 37 | 47% |
+| The Long Ridge | 40 | 33 | 63% |
+| Two Pastures | 43 | 42 | 49% |
+| The Liar's Spur | 35 | 36 | 55% |
+
+The first of those is within 3° on fewer than one farm in five. Each wind is also at least 50° from
+the one before.
+
 ## The rules that it keeps
 
+The proofs are about site/src/rules. All that the page draws and says is only tested.
+
 **A start is one front's arrival plus the delay for the turbine's size:** 0, 0.5 or 1.2 seconds.
-It's proved that a turbine counts as turning from just that moment. That the page shows those starts
-and delays, and paints the edge in the right place, is only tested.
+It's proved that a turbine counts as turning from just that moment, and that the times which are
+handed to the page are those starts, each with its own turbine, counted from the first in view.
+Rounding them, showing them and painting the edge in the right place are tested, on whole walks.
 
 **A layout that's nearly a line is rejected.** It's proved that the turbines in view never fit in a
-strip narrower than 130 units, on a map of 1,100 by 760, and that no two fronts reach them with the
-same gaps in time. The page rounds times to tenths of a second. That those still give the wind to
-within 3°, and the right hidden turbine, is tested on every farm of every walk.
+strip narrower than 130 units, on a map of 1,100 by 760, and that no other front would start them
+with the same gaps in time. The page rounds times to tenths of a second. That those still give the
+wind to within 3°, and the right hidden turbine, is tested on every farm of every walk.
 
 **Exactly one hidden turbine wakes first.** It's proved that one leads the others by at least 0.3
-seconds, and that it's the one that the farm names as its answer. It's also proved that no hidden
-turbine counts as turning until the answer is in, however the clock is moved.
+seconds, that it starts after all those in view, and that it's the only pick that scores.
+
+**No hidden turbine turns until the answer is in.** It's proved that none counts as turning in a
+round that isn't revealed, and that only handing in an arrow and a pick reveals one. Playing,
+seeking, aiming and choosing can't, and nothing that's done to a round changes its farm or a
+revealed answer. game.stet can replace the whole round, which those proofs don't cover. That the
+round on show is this hillside's, and is revealed just if the walk has its answer, is checked after
+every event in the page tests. A script checks, on eight walks, that the markup of the first screen
+and of the question depends on nothing in the farm but the turbines and the starts in view. The page
+plants its own farms, so none of this hides anything from someone who reads its code.
 
 **No rotor's heading reveals the wind.** A turbine has no heading, and the view that draws one is
-never given the front. A test measures the blades under eight winds. This isn't proved.
+never given the front. This isn't proved. A script plays eight walks in the built site, and checks
+that all rotors of one size look alike, rest at one angle and spin clockwise at one speed, on every
+hillside and at every stage. Page tests measure the blades with motion turned off.
 
-Also proved: a hillside scores from 0 to 100, a smaller miss with as good a pick never scores less,
-and recording a hillside twice or out of turn changes nothing.
+**An answer is scored against its own hillside.** It's proved that each guess is measured from that
+farm's wind and against the turbine that really starts first there, that it earns just the points
+given below, and that a replay has the same score as the walk. A smaller miss with as good a pick
+never scores less. A hillside is recorded once and in its turn, nothing changes it afterward, and a
+saved walk reads back the same. Turning a front into degrees, adding up the total, and the browser's
+storage are only tested.
 
-Only tested: that planting always finds a farm (for every walk), that an arrow 4° out still points
-to the right hidden turbine (likewise), turning a front into degrees, the measure of the pull,
-that a revealed answer can't be changed, saving, and all that the page draws and says.
+**A link always gives the same walk.** This isn't proved. A test compares every farm of every walk
+with a fingerprint, both natively and as the page's JavaScript, and page tests follow a few links.
+
+Also tested on every farm of every walk, and not proved: that planting finds a farm, which the proofs
+about a walk assume; that an arrow 4° out still points to the right hidden turbine; that turbines
+don't crowd each other; and all that's said below of the pull and of where the hidden turbines stand.
 
 ## What the brief left open
 
 - "The edge's direction" is the way that it travels. A wind is named for where it comes from.
-- The clock stops just after the last start in view, so the hidden turbines are all downwind. Where
-  they stand is a rough hint, so they appear only then.
+- The clock stops just after the last start in view, so the hidden turbines are all downwind of the
+  farm's middle. A slow one may be upwind of a lighter turbine in view. They appear only then.
 - **The shape's pull** is the angle from the true wind to an arrow from the early turbines to the
   late ones, each weighted by how early or late the front reached it. Doing the same with the starts
-  gives the delays' further pull. The last three hillsides pull at least 18°, and following that
-  pull picks the wrong hidden turbine.
+  gives the delays' further pull. The last three hillsides pull at least 18°, in the whole degrees
+  that the page shows, and following that pull picks the wrong hidden turbine.
 - An arrow within 3° earns 70 points, less 2 for each further degree. The right pick earns 30.
 - A walk's answers outlast a reload, but not the tab. The best total is kept in the browser.
 
 ## The code
 
 All of it is in site/src. rules/ has no vars or views, and holds the claims: start at farm.stet.
-game.stet has the state, scene/ draws the hillside, and panel/ is what's beside it. A change to
-rules/planting.stet can change what a shared link shows, and the page tests' answers for walk 7.
+game.stet has the state, scene/ draws the hillside, and panel/ is what's beside it. If a change
+moves any farm, rules/links.tests fails, since shared links would no longer show the same walk.
 
 The page uses Stet's look, icons, dialog, toasts and shortcuts. It leaves out extra/data_table,
 since the summary is five buttons in a fixed order, with nothing to sort or filter.
