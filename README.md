@@ -37,7 +37,7 @@ about one time in three, or in four on the last two hillsides.
 | Two Pastures | 43 | 42 | 49% |
 | The Liar's Spur | 35 | 36 | 55% |
 
-The first of those is within 3° on fewer than one farm in five. Each wind is also at least 50° from
+The first arrow is within 3° on fewer than one farm in five. Each wind is also at least 50° from
 the one before.
 
 ## The rules that it keeps
@@ -99,7 +99,7 @@ don't crowd each other; and all that's said below of the pull and of where the h
 
 ## The code
 
-All of it is in site/src. rules/ has no vars or views, and holds the claims: start at farm.stet.
+The page is in site/src. rules/ has no vars or views, and holds the claims: start at farm.stet.
 game.stet has the state, scene/ draws the hillside, and panel/ is what's beside it. If a change
 moves any farm, rules/links.tests fails, since shared links would no longer show the same walk.
 
