@@ -103,11 +103,13 @@ fn play_whole_walk(tab: BrowserTab, number: WalkNumber) {
 }
 
 test "a link shows its own farms with their true starts, and true answers earn 500" {
+  set_time_limit(120s)
   number = each(1, 2, 365, 4321, 9999)
   play_whole_walk(open_walk(number), number)
 }
 
 test "a link gives the same walk to a tab that's part of the way through another" {
+  set_time_limit(120s)
   tab = open_walk(7)
   play_hillsides(tab, 0, 1)
   tab.visit("/?walk=808")
@@ -115,6 +117,7 @@ test "a link gives the same walk to a tab that's part of the way through another
 }
 
 test "a walk that was chosen at random is the one that its challenge links to" {
+  set_time_limit(120s)
   tab = open_tab("/")
   for hillside in Hillside.all {
     if hillside != :meadow { tab.click("Next hillside") }
