@@ -1,5 +1,7 @@
 import test_tabs { css, open_tab }
-import ./playing { answer, open_walk, play_hillsides, watch }
+import ./playing {
+  answer, answer_on_cached_page, open_walk, play_hillsides, saves_of, skip_gust, watch,
+}
 
 with test_tabs
 
@@ -18,6 +20,43 @@ test "a link to another walk starts that one" {
   play_hillsides(tab, 0, 0)
   tab.visit("/?walk=8")
   expect tab.is_visible("Hillside 1 of 5") and tab.texts(css(".total")) == ["0 points"]
+}
+
+test "a walk keeps its answers while another is played in the same tab" {
+  tab = open_walk(7)
+  play_hillsides(tab, 0, 2)
+  tab.visit("/?walk=8")
+  play_hillsides(tab, 0, 0)
+  tab.back()
+  expect tab.texts(css(".progress li")) == ["90", "40", "82", "·", "·"]
+}
+
+test "a walk that was chosen at random is still there after a reload, or a look at another" {
+  tab = open_tab("/")
+  skip_gust(tab)
+  starts = tab.texts(css(".seen-label .time"))
+  if each(true, false) {
+    tab.reload()
+  } else {
+    tab.visit("/?walk=7")
+    play_hillsides(tab, 0, 0)
+    tab.back()
+  }
+
+  skip_gust(tab)
+  expect tab.texts(css(".seen-label .time")) == starts
+}
+
+test "a page that Back wakes from the browser's cache can't replace later answers" {
+  tab = open_walk(7)
+  play_hillsides(tab, 0, 0)
+  earlier = saves_of(tab)
+  tab.click("Next hillside")
+  play_hillsides(tab, 1, 2)
+  answer_on_cached_page(tab, earlier, 14, "C")
+  if each(true, false) { tab.reload() }
+  expect tab.texts(css(".progress li")) == ["90", "40", "82", "·", "·"]
+  expect tab.is_visible("Hillside 4 of 5")
 }
 
 test "a broken link or a damaged save still gives a game" {

@@ -38,6 +38,25 @@ pub fn answer(tab: BrowserTab, bearing: Int, letter: Str) {
   tab.click("Reveal the front")
 }
 
+pub type Saves = Map<Text, Text?>
+
+pub fn saves_of(tab: BrowserTab) -> Saves {
+  Map.of(tab.stored_keys(:tab), key => (key, tab.stored(:tab, key)))
+}
+
+// Back can wake a page from the browser's cache, as it was when `earlier` was saved. This hands in
+// an answer on such a page, before it has heard of anything that's been saved since.
+pub fn answer_on_cached_page(tab: BrowserTab, earlier: Saves, bearing: Int, letter: Str) {
+  latest = saves_of(tab)
+  for key, _ in latest { tab.store(:tab, key, earlier.get(key) else none, is_heard: false) }
+  tab.reload()
+  skip_gust(tab)
+  tab.type("Wind from", "{bearing}")
+  tab.click("Turbine {letter}")
+  for key, text in latest { tab.store(:tab, key, text, is_heard: false) }
+  tab.click("Reveal the front")
+}
+
 // These answers to walk 7 score 90, 40, 82, 16 and 100, against winds from 252°, 14°, 283°, 229°
 // and 177°, where B, C, B, C and C wake first.
 const answers = [(244, "B"), (356, "A"), (271, "B"), (259, "A"), (178, "C")]
