@@ -1,0 +1,74 @@
+// However a player moves between walks in one tab, each shows just the answers that it was given.
+import random
+import test_tabs { BrowserTab, css, open_tab }
+import ./playing { Saves, answer, answer_on_cached_page, saves_of, skip_gust }
+import ./rules/hillsides { Hillside }
+import ./rules/planting
+import ./rules/score { Guess }
+import ./words
+
+with test_tabs
+
+// There are few walks, so that one is often left and come back to.
+type Link = Int where 1 <= it <= 3
+type Move = stay | reload | follow_link | glance_at_link | wake_earlier_page
+
+fn expect_points(tab: BrowserTab, number: Link, guesses: [Guess]) {
+  var expected = List.filled(5, Text("·"))
+  for i, guess in guesses {
+    expected[i] = "{score.judge(planting.plant(number, Hillside.all[i]), guess).points()}"
+  }
+
+  expect tab.texts(css(".progress li")) == expected
+}
+
+// Each outing is a dozen random moves, with an answer after each. A page test is too slow for the
+// hundreds of runs that a parameter would bring.
+test "no way of moving between walks loses or changes an answer" {
+  set_time_limit(120s)
+  var rng = random.new(each(1..=8))
+  tab = open_tab("/?walk=1")
+  var number: Link = 1
+  var given = Map<Link, List<Guess>>()
+  var history: List<(Saves, Map<Link, List<Guess>>)> = [(saves_of(tab), given)]
+  for _ in 0..12 {
+    move = Move.all[rng.below(Move.all.size)]
+    match move {
+      :stay | :wake_earlier_page => {}
+      :reload => tab.reload()
+      :follow_link => {
+        number = 1 + rng.below(3)
+        tab.visit("/?walk={number}")
+      }
+      :glance_at_link => {
+        tab.visit("/?walk={1 + rng.below(3)}&from=friend")
+        tab.back()
+      }
+    }
+
+    var guesses: List<Guess> = given.get(number) else []
+    expect_points(tab, number, guesses)
+    if guesses.size == 5 { continue }
+    guess = Guess { bearing: rng.below(360), pick: rng.below(3) }
+    if move == :wake_earlier_page {
+      (saves, given_then) = history[rng.below(history.size)]
+      answer_on_cached_page(tab, saves, guess.bearing, words.letter(guess.pick))
+
+      // That page may have been on a hillside that has since been answered.
+      if (given_then.get(number) else []) == guesses { guesses.push(guess) }
+    } else {
+      if tab.count(css(".verdict")) > 0 { tab.click("Next hillside") }
+      skip_gust(tab)
+      answer(tab, guess.bearing, words.letter(guess.pick))
+      guesses.push(guess)
+    }
+
+    given[number] = guesses
+    history.push((saves_of(tab), given))
+  }
+
+  for link, guesses in given {
+    tab.visit("/?walk={link}")
+    expect_points(tab, link, guesses)
+  }
+}
