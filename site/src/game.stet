@@ -3,17 +3,30 @@ import router
 import storage
 import ./rules/compass { Bearing }
 import ./rules/hillsides { Hillside }
+import ./rules/logbook as logbooks { Logbook }
 import ./rules/planting { WalkNumber }
 import ./rules/round as rounds
 import ./rules/score { Pick }
 import ./rules/starts
 import ./rules/walk { Walk }
 
-// Each tab has a walk of its own, which outlasts a reload. The game goes on if it can't be saved.
-live saved_walk = storage.slot<Walk?>("walk", none, area: :tab, shows_notice: false)
+// An earlier release kept just one walk, and a tab may have been open since then.
+live old_walk = storage.slot<Walk?>("walk", none, area: :tab)
+
+// Each tab has walks of its own, which outlast a reload. The game goes on if they can't be saved.
+// Back can wake an earlier page in the same tab, which then has to catch up with the later one.
+live logbook = storage.slot(
+  "logbook",
+  Logbook(@old_walk.value),
+  area: :tab,
+  shows_notice: false,
+  on.outside_change: resume(),
+)
+
 live saved_best = storage.slot("best", 0, shows_notice: false)
 
-pub var walk = first_walk(@saved_walk.value)
+var number = linked_number() else @logbook.value.latest else random_number()
+pub live walk = @logbook.value.walk(@number)
 pub var hillside = @walk.ahead() else Hillside.spur
 pub var round = @walk.round_on(@hillside)
 pub var shows_summary = @walk.ahead() is none
@@ -50,9 +63,20 @@ fn linked_number() -> WalkNumber? {
   WalkNumber.of(try text.to_int())
 }
 
-fn first_walk(saved: Walk?) -> Walk {
-  number = linked_number() else saved?.number else (1 + Random.below(planting.walk_count))
-  if saved is some(walk) and walk.number == number { walk } else { Walk(number) }
+// A walk that hasn't been played here, as long as there's one left.
+fn random_number() -> WalkNumber {
+  unplayed = @logbook.value.unplayed()
+  if unplayed.is_empty() { return 1 + Random.below(planting.walk_count) }
+  unplayed[Random.below(unplayed.size)]
+}
+
+// The address always names the walk, so that a reload or Back comes to the same one.
+task name_walk {
+  restart on @number
+
+  opened = @number
+  @logbook.change(it => it.open(opened))
+  if linked_number() != opened { router.replace("?walk={opened}") }
 }
 
 pub fn play_or_pause() {
@@ -74,8 +98,8 @@ pub fn choose(pick: Pick) { @round.choose(pick) }
 
 pub fn reveal_front() {
   guess = @round.reveal_front() else return
-  @walk.record(@hillside, guess)
-  @saved_walk.set(@walk)
+  (walked, answered) = (@number, @hillside)
+  @logbook.change(it => it.record(walked, answered, guess))
   if @walk.ahead() is none { record_best(@total) }
 }
 
@@ -86,13 +110,15 @@ pub fn walk_on() {
   if @walk.ahead() is some(next) { visit(next) } else { @shows_summary = true }
 }
 
-// The number is random, but never the one just walked.
 pub fn new_walk() {
-  @walk = Walk((@walk.number + Random.below(planting.walk_count - 1)) % planting.walk_count + 1)
-  @saved_walk.set(@walk)
-  router.replace("?walk={@walk.number}")
-  @shows_summary = false
-  visit(:meadow)
+  @number = random_number()
+  resume()
+}
+
+// Goes to where the walk has got to.
+fn resume() {
+  @shows_summary = @walk.ahead() is none
+  visit(@walk.ahead() else Hillside.spur)
 }
 
 pub fn visit(hillside: Hillside) {

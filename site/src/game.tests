@@ -1,4 +1,4 @@
-import test_tabs { css, open_tab }
+import test_tabs { BrowserTab, css, open_blank_tab, open_tab }
 import ./playing {
   answer, answer_on_cached_page, open_walk, play_hillsides, saves_of, skip_gust, watch,
 }
@@ -59,10 +59,23 @@ test "a page that Back wakes from the browser's cache can't replace later answer
   expect tab.is_visible("Hillside 4 of 5")
 }
 
+// The last release saved just one walk, under another name.
+type Save = logbook | single_walk
+
+fn open_with_save(address: Str, save: Save, text: Str) -> BrowserTab {
+  tab = open_blank_tab()
+  match save {
+    :logbook => tab.store(:tab, "logbook", `{"latest":7,"walks":[[7,` + text + "]]}")
+    :single_walk => tab.store(:tab, "walk", text)
+  }
+
+  tab.visit(address)
+  tab
+}
+
 test "a broken link or a damaged save still gives a game" {
-  tab = open_tab("/")
-  tab.store(:tab, "walk", each("nonsense", `{"number":7,"guesses":[{"bearing":999,"pick":0}]}`))
-  tab.visit("/?walk={each("0", "10000", "gale", "")}")
+  damaged = each("nonsense", `{"number":7,"guesses":[{"bearing":999,"pick":0}]}`)
+  tab = open_with_save("/?walk={each("0", "10000", "gale", "")}", each(Save.all), damaged)
   expect tab.is_visible("Hillside 1 of 5") and tab.count(css(".turbine")) == 8
 }
 
@@ -71,19 +84,15 @@ fn saved_walk_7(guess: Str, count: Int) -> Text {
 }
 
 test "a save with an answer for each hillside is taken up, and one with more is dropped" {
-  tab = open_walk(7)
-  tab.store(:tab, "walk", saved_walk_7(`{"bearing":252,"pick":1}`, 5))
-  tab.reload()
-  expect tab.texts(css(".progress li")) == ["100", "0", "44", "30", "0"]
-  tab.store(:tab, "walk", saved_walk_7(`{"bearing":252,"pick":1}`, 6))
-  tab.reload()
-  expect tab.is_visible("Hillside 1 of 5") and tab.texts(css(".total")) == ["0 points"]
+  (address, save) = (each("/?walk=7", "/"), each(Save.all))
+  whole = open_with_save(address, save, saved_walk_7(`{"bearing":252,"pick":1}`, 5))
+  expect whole.texts(css(".progress li")) == ["100", "0", "44", "30", "0"]
+  overlong = open_with_save(address, save, saved_walk_7(`{"bearing":252,"pick":1}`, 6))
+  expect overlong.is_visible("Hillside 1 of 5") and overlong.texts(css(".total")) == ["0 points"]
 }
 
 test "a saved pick of a turbine that isn't there is just a wrong pick" {
-  tab = open_walk(7)
-  tab.store(:tab, "walk", saved_walk_7(`{"bearing":252,"pick":3}`, 5))
-  tab.reload()
+  tab = open_with_save("/?walk=7", each(Save.all), saved_walk_7(`{"bearing":252,"pick":3}`, 5))
   tab.click("Replay Open Meadow")
   expect tab.texts(css(".progress li"))[0] == "70" and tab.count(css(".picked")) == 0
 }

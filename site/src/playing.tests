@@ -48,7 +48,10 @@ pub fn saves_of(tab: BrowserTab) -> Saves {
 // an answer on such a page, before it has heard of anything that's been saved since.
 pub fn answer_on_cached_page(tab: BrowserTab, earlier: Saves, bearing: Int, letter: Str) {
   latest = saves_of(tab)
-  for key, _ in latest { tab.store(:tab, key, earlier.get(key) else none, is_heard: false) }
+  for key, _ in latest {
+    tab.store(:tab, key, earlier.get(key) else none, is_heard: false)
+  }
+
   tab.reload()
   skip_gust(tab)
   tab.type("Wind from", "{bearing}")
