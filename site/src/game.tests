@@ -15,6 +15,18 @@ test "a reload keeps the answers, and doesn't offer a revealed hillside again" {
   expect tab.texts(css(".final")) == ["328 of 500 points"]
 }
 
+test "a reload keeps an answer that's half made" {
+  tab = open_walk(7)
+  skip_gust(tab)
+  tab.type("Wind from", "244")
+  tab.click("Turbine B")
+  tab.reload()
+  expect tab.texts(css(".reading")) == ["From the south-west, 244°"]
+  expect tab.texts(css(".picked .letter")) == ["B"] and tab.count(css(".looming .turning")) == 0
+  tab.click("Reveal the front")
+  expect tab.texts(css(".total")) == ["90 points"]
+}
+
 test "a link to another walk starts that one" {
   tab = open_walk(7)
   play_hillsides(tab, 0, 0)
