@@ -71,6 +71,16 @@ test "a page that Back wakes from the browser's cache can't replace later answer
   expect tab.is_visible("Hillside 4 of 5")
 }
 
+test "an answer is replayed on a cached page, though another walk has been played since" {
+  tab = open_walk(7)
+  earlier = saves_of(tab)
+  tab.visit("/?walk=8")
+  play_hillsides(tab, 0, 0)
+  tab.back()
+  answer_on_cached_page(tab, earlier, 244, "B")
+  expect tab.texts(css(".verdict dd")) == ["60 / 70", "30 / 30"]
+}
+
 // The last release saved just one walk, under another name.
 type Save = logbook | single_walk
 
