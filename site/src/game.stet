@@ -100,6 +100,9 @@ pub fn reveal_front() {
   guess = @round.reveal_front() else return
   (walked, answered) = (@number, @hillside)
   @logbook.change(it => it.record(walked, answered, guess))
+
+  // Saving may have found a newer logbook and resumed from it, which took the replay away.
+  if @walk.guesses.get(Int(answered)) == guess { visit(answered) }
   if @walk.ahead() is none { record_best(@total) }
 }
 
