@@ -1,7 +1,8 @@
-// However a player moves between walks in one tab, each shows just the answers that it was given.
-import random
+// However a player moves between walks in one tab, each shows just the answers that it was given,
+// including one that's half made.
+import random { Rng }
 import test_tabs { BrowserTab, css, open_tab }
-import ./playing { Saves, answer, answer_on_cached_page, saves_of, skip_gust }
+import ./playing { Saves, answer, answer_on_cached_page, reach_question, saves_of }
 import ./rules/hillsides { Hillside }
 import ./rules/planting
 import ./rules/score { Guess }
@@ -22,6 +23,21 @@ fn expect_points(tab: BrowserTab, number: Link, guesses: [Guess]) {
   expect tab.texts(css(".progress li")) == expected
 }
 
+// What the hillside shows of an answer that hasn't been handed in.
+fn draft_on(tab: BrowserTab) -> List<Text> {
+  if tab.count(css(".paint")) > 0 { return [] }
+  tab.texts(css(".done .reading")) + tab.texts(css(".picked .letter"))
+}
+
+fn fiddle(tab: BrowserTab, edit rng: Rng) {
+  reach_question(tab)
+  match rng.below(3) {
+    0 => tab.type("Wind from", "{rng.below(360)}")
+    1 => tab.click("Turn clockwise")
+    else => tab.press(words.letter(rng.below(3)).lower_ascii())
+  }
+}
+
 // Each outing is a dozen random moves, with an answer after each. A page test is too slow for the
 // hundreds of runs that a parameter would bring.
 test "no way of moving between walks loses or changes an answer" {
@@ -31,7 +47,14 @@ test "no way of moving between walks loses or changes an answer" {
   var number: Link = 1
   var given = Map<Link, List<Guess>>()
   var history: List<(Saves, Map<Link, List<Guess>>)> = [(saves_of(tab), given)]
+  var drafts = Map<Link, List<Text>>()
   for _ in 0..12 {
+    if (given.get(number)?.size else 0) < 5 and rng.below(3) > 0 {
+      for _ in 0..=rng.below(3) { fiddle(tab, edit rng) }
+      drafts[number] = draft_on(tab)
+      expect not draft_on(tab).is_empty()
+    }
+
     move = Move.all[rng.below(Move.all.size)]
     match move {
       :stay | :wake_earlier_page => {}
@@ -48,6 +71,7 @@ test "no way of moving between walks loses or changes an answer" {
 
     var guesses: List<Guess> = given.get(number) else []
     expect_points(tab, number, guesses)
+    expect draft_on(tab) == (drafts.get(number) else [])
     if guesses.size == 5 { continue }
     guess = Guess { bearing: rng.below(360), pick: rng.below(3) }
     if move == :wake_earlier_page {
@@ -57,12 +81,12 @@ test "no way of moving between walks loses or changes an answer" {
       // That page may have been on a hillside that has since been answered.
       if (given_then.get(number) else []) == guesses { guesses.push(guess) }
     } else {
-      if tab.count(css(".verdict")) > 0 { tab.click("Next hillside") }
-      skip_gust(tab)
+      reach_question(tab)
       answer(tab, guess.bearing, words.letter(guess.pick))
       guesses.push(guess)
     }
 
+    if guesses != (given.get(number) else []) { drafts[number] = [] }
     given[number] = guesses
     history.push((saves_of(tab), given))
   }

@@ -21,6 +21,12 @@ pub fn skip_gust(tab: BrowserTab) {
   tab.type("Time", tab.attribute("Time", "max") else panic("the clock has no end"))
 }
 
+// Goes on from a replay or a still hillside, unless the question is already there.
+pub fn reach_question(tab: BrowserTab) {
+  if tab.count(css(".verdict")) > 0 { tab.click("Next hillside") }
+  if tab.count(css(".plan")) > 0 { skip_gust(tab) }
+}
+
 pub fn turning_count(tab: BrowserTab) -> Int { tab.count(css("#farm .turning")) }
 
 pub fn point_to(tab: BrowserTab, x: Int, y: Int) { tab.point_at(css("#farm"), F64(x), F64(y)) }
@@ -53,7 +59,7 @@ pub fn answer_on_cached_page(tab: BrowserTab, earlier: Saves, bearing: Int, lett
   }
 
   tab.reload()
-  skip_gust(tab)
+  reach_question(tab)
   tab.type("Wind from", "{bearing}")
   tab.click("Turbine {letter}")
   for key, text in latest { tab.store(:tab, key, text, is_heard: false) }
