@@ -79,7 +79,8 @@ never scores less. Turning a front into degrees and adding up the total are only
 **An answer isn't lost while its tab is open.** It's proved that a hillside is recorded once, in its
 turn and on its own walk, that nothing which is done to the tab's logbook changes or drops an
 answer, and that a saved logbook reads back the same. game.stet could replace the whole logbook,
-which those proofs don't cover. That links, reloads and Back keep every answer is tested.
+which those proofs don't cover. That links, reloads and Back keep every answer is tested,
+and so is keeping an arrow and a pick that haven't been handed in.
 
 **A link always gives the same walk.** This isn't proved. A test compares every farm of every walk
 with a fingerprint, both natively and as the page's JavaScript, and page tests follow a few links.
@@ -98,9 +99,9 @@ don't crowd each other; and all that's said below of the pull and of where the h
   gives the delays' further pull. The last three hillsides pull at least 18°, in the whole degrees
   that the page shows, and following that pull picks the wrong hidden turbine.
 - An arrow within 3° earns 70 points, less 2 for each further degree. The right pick earns 30.
-- A tab keeps the answers to every walk that's played in it, until it's closed. The address always
-  names the walk, and a new one is one that the tab hasn't played. The best total is kept in the
-  browser.
+- A tab keeps the answers to every walk that's played in it, until it's closed. That includes one
+  that's half made, but not where on the hill its arrow lay. The address always names the walk, and
+  a new one is one that the tab hasn't played. The best total is kept in the browser.
 
 ## The code
 

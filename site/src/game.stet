@@ -5,7 +5,7 @@ import ./rules/compass { Bearing }
 import ./rules/hillsides { Hillside }
 import ./rules/logbook as logbooks { Logbook }
 import ./rules/planting { WalkNumber }
-import ./rules/round as rounds
+import ./rules/round as rounds { Draft }
 import ./rules/score { Pick }
 import ./rules/starts
 import ./rules/walk { Walk }
@@ -28,7 +28,7 @@ live saved_best = storage.slot("best", 0, shows_notice: false)
 var number = linked_number() else @logbook.value.latest else random_number()
 pub live walk = @logbook.value.walk(@number)
 pub var hillside = @walk.ahead() else Hillside.spur
-pub var round = @walk.round_on(@hillside)
+pub var round = @logbook.value.round_on(@number, @hillside)
 pub var shows_summary = @walk.ahead() is none
 
 // A round can't change its own farm or answer, but the functions here replace it. The one on show
@@ -92,9 +92,21 @@ pub fn pause() { @round.stop() }
 
 pub fn seek(time: Int) { @round.seek(@zero + time) }
 
-pub fn aim(bearing: Bearing?) { @round.aim(bearing) }
+pub fn aim(bearing: Bearing?) {
+  @round.aim(bearing)
+  keep_draft()
+}
 
-pub fn choose(pick: Pick) { @round.choose(pick) }
+pub fn choose(pick: Pick) {
+  @round.choose(pick)
+  keep_draft()
+}
+
+fn keep_draft() {
+  if @phase != :answering { return }
+  (walked, asked, draft) = (@number, @hillside, Draft { arrow: @round.arrow, pick: @round.pick })
+  @logbook.change(it => it.keep_draft(walked, asked, draft))
+}
 
 pub fn reveal_front() {
   guess = @round.reveal_front() else return
@@ -126,7 +138,7 @@ fn resume() {
 
 pub fn visit(hillside: Hillside) {
   @hillside = hillside
-  @round = @walk.round_on(hillside)
+  @round = @logbook.value.round_on(@number, hillside)
 }
 
 // A hidden tab gets no frames, so a long gap counts as a short one, and no start is missed.

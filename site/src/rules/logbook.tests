@@ -9,3 +9,16 @@ test "each walk has its own answers, and a new walk is one that has none" {
   expect logbook.unplayed().size == 9997
   expect logbook.unplayed()[..8] == [1, 2, 3, 4, 5, 6, 8, 9] and logbook.unplayed().last() == 9998
 }
+
+test "a draft is kept only for the hillside that's being asked about, and until it's answered" {
+  var logbook = Logbook(none)
+  logbook.keep_draft(7, :iron, Draft { arrow: 10, pick: 0 })
+  expect logbook.round_on(7, :meadow).phase == :still
+  logbook.keep_draft(7, :meadow, Draft { arrow: 200, pick: 3 })
+  resumed = logbook.round_on(7, :meadow)
+  expect resumed.phase == :answering and resumed.arrow == 200 and resumed.pick is none
+  expect resumed.farm.seen.all(turbine => resumed.is_turning(turbine))
+  expect logbook.round_on(8, :meadow).phase == :still and not logbook.unplayed().has(7)
+  logbook.record(7, :meadow, guess)
+  expect logbook.round_on(7, :iron).phase == :still
+}

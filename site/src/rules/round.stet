@@ -1,4 +1,5 @@
 // One visit to a hillside: watching, answering and the replay, with the clock that runs them.
+import json { Json }
 import ./compass { Bearing }
 import ./farm { Farm }
 import ./front { second }
@@ -10,6 +11,10 @@ import ./turbine { Turbine }
 const hush = 1_500_000
 
 pub type Phase = still | watching | answering | revealed(Guess)
+
+// An answer that hasn't been handed in.
+pub data Draft { arrow: Bearing?, pick: Pick? }
+pub Draft is Json
 
 pub type Round {
   pub readonly farm: Farm,
@@ -47,6 +52,17 @@ pub fn Round.new(take farm: Farm) -> Round {
 
   clock = first_start(farm) - hush
   Round { farm, phase: :still, clock }
+}
+
+// Goes back to the question, with the answer as the player left it.
+pub fn Round.resume(take farm: Farm, draft: Draft) -> Round {
+  claim result.phase == :answering and result.farm == farm and result.arrow == draft.arrow
+  claim result.pick
+    == if draft.pick is some(pick) and pick < farm.hidden.size { draft.pick } else { none }
+
+  var round = Round { clock: farm.pause, farm, phase: :answering, arrow: draft.arrow }
+  if draft.pick is some(pick) { round.choose(pick) }
+  round
 }
 
 pub fn Round.replay(take farm: Farm, guess: Guess) -> Round {
