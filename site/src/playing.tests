@@ -1,5 +1,6 @@
 // Steps and readings that the page tests share.
 import test_tabs { BrowserTab, css, open_tab, wait }
+import ./rules/hillsides { Hillside }
 
 // Most tests begin on the meadow of walk 7. Its wind is from 252°, and takes 8.941 ms for each unit
 // east and −2.905 ms for each unit south. Its hidden turbines are A at (806, 79), B at (912, 682)
@@ -64,6 +65,23 @@ pub fn answer_on_cached_page(tab: BrowserTab, earlier: Saves, bearing: Int, lett
   tab.click("Turbine {letter}")
   for key, text in latest { tab.store(:tab, key, text, is_heard: false) }
   tab.click("Reveal the front")
+}
+
+// Gives any answer to the hillsides before this one, and stops at its question.
+pub fn open_question(number: Int, hillside: Hillside) -> BrowserTab {
+  tab = open_walk(number)
+  for _ in 0..Int(hillside) {
+    reach_question(tab)
+    answer(tab, 0, "A")
+  }
+
+  reach_question(tab)
+  tab
+}
+
+pub fn answer_and_skip_replay(tab: BrowserTab) {
+  answer(tab, 0, "A")
+  tab.type("Time", tab.attribute("Time", "max") else panic("the clock has no end"))
 }
 
 // These answers to walk 7 score 90, 40, 82, 16 and 100, against winds from 252°, 14°, 283°, 229°
