@@ -1,6 +1,9 @@
-import test_tabs { css }
+import test_tabs { BrowserTab, css }
 import ../playing { answer_and_skip_replay, open_question }
 import ../rules/hillsides { Hillside }
+import ../rules/planting
+import ../rules/turbine { Turbine }
+import ./frame
 
 with test_tabs
 
@@ -20,4 +23,43 @@ test "no turbine is drawn over a label" {
   answer_and_skip_replay(tab)
   expect tab.count(css("#farm .label")) == 12 and tab.count(css("#farm .turbine")) == 12
   expect tab.count(css("#farm :has(.label) ~ :is(.turbine, :has(.turbine))")) == 0
+}
+
+// How far a label goes from its turbine's foot, in units of the map.
+data Reach { west: F64, east: F64, north: F64, south: F64 }
+
+fn reach_of(tab: BrowserTab, turbine: Turbine) -> Reach {
+  picture = tab.bounding_box(css("#farm"))
+  scale = min(picture.width / F64(frame.width), picture.height / F64(frame.height))
+  label = "#farm [transform='translate({turbine.spot.x} {turbine.spot.y})'] .label"
+  foot = tab.bounding_box(css("{label} :is(.foot, .badge)"))
+  (x, y) = (foot.x + foot.width / 2.0, foot.y + foot.height / 2.0)
+  var west = 0.0, east = 0.0, north = 0.0, south = 0.0
+  for part in tab.bounding_boxes(css("{label} :is(rect, .foot)")) {
+    (west, east) = (max(west, x - part.x), max(east, part.x + part.width - x))
+    (north, south) = (max(north, y - part.y), max(south, part.y + part.height - y))
+  }
+
+  Reach { west: west / scale, east: east / scale, north: north / scale, south: south / scale }
+}
+
+// On every farm, rules/planting.tests finds any two turbines 112 units apart across or 132 down. So
+// if each pair of labels would fit at those distances, none ever covers another. This farm has
+// every size both in view and in the fog, and turbines by the east edge.
+test "any two labels would fit side by side, however close their turbines stood" {
+  set_time_limit(120s)
+  (number, hillside) = (10, Hillside.pastures)
+  farm = planting.plant(number, hillside)
+  tab = open_question(number, hillside)
+  answer_and_skip_replay(tab)
+  (width, height) = each((1280, 800), (768, 1024), (390, 800), (844, 390))
+  tab.resize(width, height)
+  reaches = (farm.seen + farm.hidden).map(turbine => reach_of(tab, turbine))
+  for i, one in reaches {
+    for j, other in reaches {
+      // There's only ever one "1st".
+      if i == j and i == farm.seen.size + farm.first { continue }
+      expect one.east + other.west <= 112.0 and one.south + other.north <= 132.0
+    }
+  }
 }
