@@ -87,7 +87,7 @@ with a fingerprint, both natively and as the page's JavaScript, and page tests f
 
 Also tested on every farm of every walk, and not proved: that planting finds a farm, which the proofs
 about a walk assume; that an arrow 4° out still points to the right hidden turbine; that turbines
-don't crowd each other; and all that's said below of the pull and of where the hidden turbines stand.
+leave room for their labels; and all that's said below of the pull and of where the hidden turbines stand.
 
 ## What the brief left open
 

@@ -40,10 +40,8 @@ function takeApart() {
     for (const part of all(".clock, .mark:not(.lettered), .seen-label")) part.remove();
   }
 
-  // A delay's label changes sides by the east edge.
-  const labelName = (label) => `${weightOf(label)} ${placeOf(label)[0] > 1000}`;
-  takeOut(".seen-label", labelName);
-  takeOut(".hidden-label", (label) => `${label.querySelector(".letter").textContent} ${labelName(label)}`);
+  takeOut(".seen-label", weightOf);
+  takeOut(".hidden-label", (label) => `${label.querySelector(".letter").textContent} ${weightOf(label)}`);
   takeOut(".looming .turbine", weightOf);
   takeOut(".turbine", (turbine) => `${weightOf(turbine)} ${slider.disabled}`);
   takeOut(".choices button", (button) => button.textContent.match(/[A-D]\+\d\.\d/)[0]);

@@ -1,5 +1,4 @@
 // What's written at a turbine's foot, which is the point where it feels the wind.
-import ../rules/ground
 import ../rules/starts { Start }
 import ../rules/turbine { Turbine }
 import ../words
@@ -54,12 +53,10 @@ view Time(time: Int, is_first: Bool = false) {
   </g>
 }
 
+// This goes on the tower. A phone draws labels larger, and there's then no room beside the foot.
 view Delay(turbine: Turbine) {
-  // By the east edge it goes on the left, where a phone has room for it.
-  x = if turbine.spot.x > ground.width - 100 { -41 } else { 41 }
-
   if turbine.weight.delay > 0 {
-    <g class="delay" transform="translate({x} -1)">
+    <g class="delay" transform="translate(0 -29)">
       <rect x="-22" y="-11" width="44" height="22" rx="5"/>
       <text>"+{words.tenths(turbine.weight.delay)}"</text>
     </g>

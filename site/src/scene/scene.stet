@@ -42,20 +42,26 @@ pub view Scene() {
           <arrows.Sketch bearing={bearing} placement={sketching.placement}/>
         </g>
       }
-      if game.has_watched { <Hidden/> }
-      <Seen/>
+      if game.has_watched { <HiddenTurbines/> }
+      <SeenTurbines/>
+      // The labels come last, so that no rotor covers one.
+      if game.has_watched { <HiddenLabels/> }
+      <SeenLabels/>
     </svg>
     <Caption/>
   </div>
 }
 
-view Seen() {
+view SeenTurbines() {
   // Those further up the hill are further off, so they're drawn first.
   live far_to_near = game.farm.seen.sorted_by(turbine => turbine.spot.y)
 
   for turbine in @far_to_near key turbine.spot {
     <machines.Standing turbine={turbine} is_turning={game.round.is_turning(turbine)}/>
   }
+}
+
+view SeenLabels() {
   for i, start in game.seen_starts key start.turbine.spot {
     <labels.SeenLabel
       start={start}
@@ -65,18 +71,25 @@ view Seen() {
   }
 }
 
-view Hidden() {
+view HiddenTurbines() {
+  <g class="looming">
+    for turbine in game.farm.hidden key turbine.spot {
+      is_turning = game.round.is_turning(turbine)
+      is_fogbound =
+        game.round.clock < game.farm.front.reaches(turbine.spot) or not game.round.is_revealed()
+      <machines.Standing turbine={turbine} is_turning={is_turning} is_fogbound={is_fogbound}/>
+    }
+  </g>
+}
+
+view HiddenLabels() {
   <g class="looming">
     for i, start in game.hidden_starts key start.turbine.spot {
-      is_turning = game.round.is_turning(start.turbine)
-      is_fogbound = game.round.clock < game.farm.front.reaches(start.turbine.spot)
-        or not game.round.is_revealed()
-      <machines.Standing turbine={start.turbine} is_turning={is_turning} is_fogbound={is_fogbound}/>
       <labels.HiddenLabel
         start={start}
         letter={words.letter(Pick(i))}
         is_picked={game.round.pick == Pick(i)}
-        is_turning={is_turning}
+        is_turning={game.round.is_turning(start.turbine)}
         is_first={i == game.farm.first}
       />
     }
