@@ -1,5 +1,5 @@
 import test_tabs { BrowserTab, css, open_blank_tab }
-import ../playing { answer, drag_on_hill, open_walk, point_to, watch }
+import ../playing { answer, drag_on_hill, open_question, open_walk, point_to, watch }
 
 with test_tabs
 
@@ -44,6 +44,15 @@ test "a tap picks a hidden turbine, and leaves the arrow as it was" {
   expect picked(tab) == ["B"] and reading(tab) == "From the west, 270°"
   tab.click("Turbine C")
   expect picked(tab) == ["C"] and tab.attribute("Turbine B", "aria-pressed") == "false"
+}
+
+// On walk 8, B's foot is at (148, 415), just below C. On walk 1, C's is at (255, 626). Both are
+// heavy.
+test "a tap on a turbine's top blade picks that turbine" {
+  (number, blade, letter) = each((8, (148, 299), "B"), (1, (255, 492), "C"))
+  tab = open_question(number, :iron)
+  drag_on_hill(tab, blade, blade)
+  expect picked(tab) == [letter]
 }
 
 test "a drag that ends on a hidden turbine doesn't pick it" {
