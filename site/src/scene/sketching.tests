@@ -1,5 +1,9 @@
-import test_tabs { BrowserTab, css, open_blank_tab }
+import test_tabs { BoundingBox, BrowserTab, css, open_blank_tab }
 import ../playing { answer, drag_on_hill, open_question, open_walk, point_to, watch }
+import ../rules/farm { Farm }
+import ../rules/hillsides { Hillside }
+import ../rules/planting
+import ../words
 
 with test_tabs
 
@@ -53,6 +57,37 @@ test "a tap on a turbine's top blade picks that turbine" {
   tab = open_question(number, :iron)
   drag_on_hill(tab, blade, blade)
   expect picked(tab) == [letter]
+}
+
+fn has_stacked_pair(farm: Farm) -> Bool {
+  spots = farm.hidden.map(turbine => turbine.spot)
+  spots.any(high => spots.any(low => (low.x - high.x).abs() < 50 and 0 < low.y - high.y < 150))
+}
+
+// These are the first farms on which one hidden turbine stands close below another.
+test "a tap on any part of a hidden turbine that shows picks that turbine" {
+  set_time_limit(120s)
+  hillside = each(Hillside.iron, Hillside.ridge)
+  numbers =
+    List.filled_by(80, i => i + 1).filter(it => has_stacked_pair(planting.plant(it, hillside)))
+  number = numbers[each(0..2)]
+  tab = open_question(number, hillside)
+  tab.resize(each(1280, 390), 800)
+  picture = tab.bounding_box(css(".scene"))
+  for i, turbine in planting.plant(number, hillside).hidden {
+    place = "[transform='translate({turbine.spot.x} {turbine.spot.y})']"
+    covers = tab.bounding_boxes(css("#farm :not({place}) > .label :is(rect, .foot)"))
+    for part in tab.bounding_boxes(css("{place} :is(.tip, .hub, .tower, .label rect)")) {
+      (x, y) = (part.x + part.width / 2.0, part.y + part.height / 2.0)
+      around = BoundingBox { x: x - 1.0, y: y - 1.0, width: 2.0, height: 2.0 }
+      if covers.any(cover => cover.overlaps(around)) { continue }
+      tab.press(if i == 0 { "b" } else { "a" })
+      tab.point_at(css(".scene"), x - picture.x, y - picture.y)
+      tab.pointer_down()
+      tab.pointer_up()
+      expect picked(tab) == [words.letter(i)]
+    }
+  }
 }
 
 test "a drag that ends on a hidden turbine doesn't pick it" {
