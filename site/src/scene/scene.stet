@@ -73,11 +73,13 @@ view SeenLabels() {
 
 view HiddenTurbines() {
   <g class="looming">
-    for turbine in game.farm.hidden key turbine.spot {
+    for i, turbine in game.farm.hidden key turbine.spot {
       is_turning = game.round.is_turning(turbine)
       is_fogbound =
         game.round.clock < game.farm.front.reaches(turbine.spot) or not game.round.is_revealed()
-      <machines.Standing turbine={turbine} is_turning={is_turning} is_fogbound={is_fogbound}/>
+      <g on.pointerdown={sketching.touch(Pick(i))}>
+        <machines.Standing turbine={turbine} is_turning={is_turning} is_fogbound={is_fogbound}/>
+      </g>
     }
   </g>
 }
@@ -85,13 +87,15 @@ view HiddenTurbines() {
 view HiddenLabels() {
   <g class="looming">
     for i, start in game.hidden_starts key start.turbine.spot {
-      <labels.HiddenLabel
-        start={start}
-        letter={words.letter(Pick(i))}
-        is_picked={game.round.pick == Pick(i)}
-        is_turning={game.round.is_turning(start.turbine)}
-        is_first={i == game.farm.first}
-      />
+      <g on.pointerdown={sketching.touch(Pick(i))}>
+        <labels.HiddenLabel
+          start={start}
+          letter={words.letter(Pick(i))}
+          is_picked={game.round.pick == Pick(i)}
+          is_turning={game.round.is_turning(start.turbine)}
+          is_first={i == game.farm.first}
+        />
+      </g>
     }
   </g>
 }

@@ -1,6 +1,7 @@
 // The pointer's part in an answer.
 import ../game
 import ../rules/compass { Bearing }
+import ../rules/score { Pick }
 import ./arrows { Placement }
 import ./frame { Point }
 import ./stroke { Stroke }
@@ -18,12 +19,18 @@ fn point_of(event: PointerEvent) -> Point {
   frame.from_screen(event.x, event.y, event.width, event.height)
 }
 
+// A hidden turbine hears a press on it just before the hillside does.
+var under_pointer: Pick? = none
+
+pub fn touch(pick: Pick) { @under_pointer = pick }
+
 pub fn press(event: PointerEvent) {
+  touched = @under_pointer.take()
   if game.phase != :answering or event.button != 0 { return }
 
   // A second finger is ignored, but the same pointer can't be down twice, so its release was lost.
   if @gesture is some(gesture) and gesture.stroke.pointer != event.id { return }
-  stroke = Stroke { pointer: event.id, from: point_of(event), to: point_of(event) }
+  stroke = Stroke { pointer: event.id, from: point_of(event), to: point_of(event), touched }
   @gesture = Gesture { stroke, old_arrow: game.round.arrow, old_placement: @placement }
 }
 

@@ -7,11 +7,12 @@ import ./frame { Point }
 // A finger wobbles, so a stroke that stays this near its start is a tap.
 const shortest_arrow = 36.0
 
-// A tap finds a turbine this far from the middle of its tower.
+// A tap that's on no turbine still finds one this far from the middle of its tower.
 const reach = 90.0
 const half_tower = 30.0
 
-pub data Stroke { pointer: Int, from: Point, to: Point, is_drag: Bool = false }
+// `touched` is the hidden turbine that the stroke began on.
+pub data Stroke { pointer: Int, from: Point, to: Point, touched: Pick?, is_drag: Bool = false }
 
 pub fn Stroke.length(self) -> F64 { (@to.x - @from.x).hypot(@to.y - @from.y) }
 
@@ -25,6 +26,7 @@ pub fn Stroke.extend(edit self, to: Point) -> Bearing? {
 
 pub fn Stroke.tapped(self, hidden: [Turbine]) -> Pick? {
   if @is_drag { return none }
+  if @touched is not none { return @touched }
   distances = hidden.map(
     turbine => (F64(turbine.spot.x) - @to.x).hypot(F64(turbine.spot.y) - half_tower - @to.y)
   )
