@@ -1,5 +1,5 @@
 import test_tabs { css, role, wait }
-import ./playing { open_walk, turning_count }
+import ./playing { open_question, open_walk, turning_count }
 
 with test_tabs
 
@@ -30,4 +30,13 @@ test "a hillside can be played with the keys alone, as the caption prompts" {
   expect tab.texts(css(".picked .letter")) == ["C"]
     and tab.is_visible("You drew 1°, which is 109° off")
   expect tab.texts(css(".swatch")) == ["True wind", "Farm's shape", "Your arrow"]
+}
+
+// Turbines 3 and 4 start at 1.7 and 1.8 seconds, and 3 stands at (468, 633).
+test "the help's trick can be done without a pointer" {
+  tab = open_question(7, :meadow)
+  tab.press_in("Turn clockwise", "enter")
+  tab.type("Lay the edge on turbine", "3")
+  tab.type("Wind from", "258")
+  expect tab.attribute(css(".sketch"), "transform") == "translate(468 633) rotate(258)"
 }
