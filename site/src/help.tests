@@ -1,5 +1,8 @@
-import test_tabs { css, role, wait }
-import ./playing { open_question, open_walk, turning_count }
+import test_tabs { BrowserTab, css, role, wait }
+import ./playing { drag_on_hill, open_question, open_walk, turning_count }
+import ./rules/hillsides { Hillside }
+import ./rules/planting
+import ./rules/starts
 
 with test_tabs
 
@@ -39,4 +42,34 @@ test "the help's trick can be done without a pointer" {
   tab.type("Lay the edge on turbine", "3")
   tab.type("Wind from", "258")
   expect tab.attribute(css(".sketch"), "transform") == "translate(468 633) rotate(258)"
+}
+
+fn sketch_on(tab: BrowserTab) -> Text? { tab.attribute(css(".sketch"), "transform") }
+
+test "wherever a drag can lay the edge on a turbine, the panel can lay the same one" {
+  set_time_limit(120s)
+  hillside = each(Hillside.meadow, Hillside.spur)
+  (tab, farm) = (open_question(3, hillside), planting.plant(3, hillside))
+  for i, start in starts.seen_in_order(farm) + starts.hidden_starts(farm) {
+    name = if i < farm.seen.size { "{i + 1}" } else { "{words.letter(i - farm.seen.size)}" }
+    drag_on_hill(tab, (20, 100 + 50 * i), (start.turbine.spot.x, start.turbine.spot.y))
+    (dragged, bearing) = (sketch_on(tab), tab.value("Wind from"))
+    drag_on_hill(tab, (500, 300), (500, 20))
+    expect sketch_on(tab) != dragged
+    tab.type("Lay the edge on turbine", name)
+    tab.type("Wind from", bearing)
+    expect sketch_on(tab) == dragged and tab.value("Lay the edge on turbine") == name
+  }
+}
+
+test "whatever shows under a resting pointer is in the help too" {
+  tab = open_question(7, :meadow)
+  tab.press("?")
+  titled = tab.count(css("[title]"))
+  known = ["How to play", "Play"] + Hillside.all.map(hillside => Text(hillside.title))
+  for title in known {
+    expect tab.count(css(`[title="` + title + `"]`)) == 1 and tab.has_text(role(:dialog), title)
+  }
+
+  expect titled == known.size
 }
