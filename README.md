@@ -9,8 +9,8 @@ another. Work out where it came from.
 
 The replay then paints the front across the grass, and sets your arrow beside the true wind and the
 one that the farm's shape suggested. A walk is five hillsides, worth 100 points each. There are
-9,999 walks, and a link such as `?walk=7` always gives the same one. The slider and buttons in the
-panel do all that the pointer does, and `?` lists the keys.
+9,999 walks, and a link such as `?walk=7` always gives the same one. The panel can turn the arrow,
+lay its edge on any turbine and make the pick without a pointer, and `?` lists the keys.
 
     stet run --watch    # serves it at http://127.0.0.1:8080
     stet test --scripts # the scripts in site/test need node and Chromium
@@ -110,4 +110,6 @@ game.stet has the state, scene/ draws the hillside, and panel/ is what's beside 
 moves any farm, rules/links.tests fails, since shared links would no longer show the same walk.
 
 The page uses Stet's look, icons, dialog, toasts and shortcuts. It leaves out extra/data_table,
-since the summary is five buttons in a fixed order, with nothing to sort or filter.
+since the summary is five buttons in a fixed order, with nothing to sort or filter. It also leaves
+out the Select in widgets/menus, since the list of turbines is plain text, and the browser's own
+moves the edge at each arrow key.

@@ -2,6 +2,7 @@
 import widgets/dialog
 import widgets/shortcuts { Command }
 import ./game
+import ./rules/hillsides { Hillside }
 import ./rules/score { Pick }
 import ./words
 
@@ -31,6 +32,9 @@ pub view Help(on.close) {
       </p>
       <p>
         "An arrow within {score.free_degrees}° earns {score.arrow_points} points, and each further degree costs {score.points_per_degree}. Naming the turbine in the fog that wakes first earns {score.pick_points}."
+      </p>
+      <p>
+        "A walk's hillsides are {Hillside.all.map(hillside => Text(hillside.title)).join(", ")}."
       </p>
       <shortcuts.Sheet commands={@commands}/>
       <button class="primary" on.click={on.close()}>"Back to the hill"</button>

@@ -17,6 +17,8 @@ h3::before {
 .done .reading { color: var(--yours-text) }
 .dial { display: flex; align-items: center; gap: 0.6rem }
 .dial input { flex: 1; min-width: 0 }
+.edge-place { display: flex; align-items: center; justify-content: space-between; gap: 0.6rem; font-size: 0.9rem }
+.edge-place select { width: auto }
 .choices { display: flex; gap: 0.5rem }
 .choices button { flex: 1; flex-direction: column; gap: 0; height: auto; padding: 0.4rem 0; line-height: 1.2 }
 .choices b { font-size: 1.2rem }

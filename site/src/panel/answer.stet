@@ -2,7 +2,9 @@
 import icons { Icon }
 import ../game
 import ../rules/compass { Bearing, Turn }
+import ../rules/ground { Spot }
 import ../rules/score { Pick }
+import ../scene/sketching
 import ../words
 
 pub view Answer() {
@@ -49,7 +51,41 @@ view Direction() {
         <Icon name={icons.rotate_cw}/>
       </button>
     </div>
+    <EdgePlace/>
   </div>
+}
+
+// A turbine, under the number or the letter at its foot.
+data Landmark { key name: Text, spot: Spot }
+
+fn landmarks() -> List<Landmark> {
+  var all = List<Landmark>()
+  for i, start in game.seen_starts {
+    all.push(Landmark { name: "{i + 1}", spot: start.turbine.spot })
+  }
+
+  for i, turbine in game.farm.hidden {
+    all.push(Landmark { name: words.letter(Pick(i)), spot: turbine.spot })
+  }
+
+  all
+}
+
+view EdgePlace() {
+  live places = landmarks()
+  live chosen = @places.first_where(place => sketching.is_laid_on(place.spot))?.name else ""
+
+  <label class="edge-place">
+    "Lay the edge on turbine"
+    <select
+      disabled={game.round.arrow is none}
+      value={@chosen}
+      on.change={sketching.lay_on(@places.first_where(place => place.name == value)?.spot)}
+    >
+      <option value="">"None"</option>
+      for place in @places { <option value={place.name}>{place.name}</option> }
+    </select>
+  </label>
 }
 
 view Prediction() {

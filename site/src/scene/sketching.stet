@@ -1,6 +1,7 @@
 // The pointer's part in an answer.
 import ../game
 import ../rules/compass { Bearing }
+import ../rules/ground { Spot }
 import ../rules/score { Pick }
 import ./arrows { Placement }
 import ./frame { Point }
@@ -53,6 +54,16 @@ pub fn cancel() {
   held = @gesture.take() else return
   @placement = held.old_placement
   game.aim(held.old_arrow)
+}
+
+fn point_at(spot: Spot) -> Point { Point { x: F64(spot.x), y: F64(spot.y) } }
+
+pub fn is_laid_on(spot: Spot) -> Bool { @placement.head == point_at(spot) }
+
+// Does for the keyboard what ending a drag on this spot does. With none, it goes back to the
+// middle.
+pub fn lay_on(spot: Spot?) {
+  @placement.head = spot.map(it => point_at(it)) else middle.head
 }
 
 // A stroke and its place belong to one answer.
