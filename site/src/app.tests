@@ -1,5 +1,5 @@
 import test_tabs { css, open_tab, wait }
-import ./playing { open_walk, play_hillsides, turning_count, watch }
+import ./playing { answer, open_walk, play_hillsides, skip_gust, turning_count, watch }
 import ./rules/planting
 
 with test_tabs
@@ -86,6 +86,15 @@ test "on a phone nothing overflows, and the hillside comes into view for the rep
   expect not tab.overflows_horizontally(css("html"))
   tab.click("See how you did")
   expect not tab.overflows_horizontally(css("html"))
+}
+
+test "on a phone the replay comes into view, even if the gust was being watched again" {
+  tab = open_walk(7)
+  tab.resize(360, 640)
+  skip_gust(tab)
+  tab.click("Watch again")
+  answer(tab, 244, "B")
+  expect tab.bounding_box(css("#farm")).y >= 0.0
 }
 
 test "no run of clicks, keys and reloads breaks the page" {
