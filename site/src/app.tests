@@ -1,5 +1,7 @@
 import test_tabs { css, open_tab, wait }
-import ./playing { answer, open_walk, play_hillsides, skip_gust, turning_count, watch }
+import ./playing {
+  answer, open_walk, play_hillsides, reach_question, skip_gust, turning_count, watch,
+}
 import ./rules/planting
 
 with test_tabs
@@ -94,6 +96,33 @@ test "on a phone the replay comes into view, even if the gust was being watched 
   skip_gust(tab)
   tab.click("Watch again")
   answer(tab, 244, "B")
+  expect tab.bounding_box(css("#farm")).y >= 0.0
+}
+
+// Each button that sets something off on the hillside, with the last hillside to answer before it.
+const cues = [
+  ("Watch again", 0), ("Reveal the front", 0), ("Next hillside", 0),
+  ("Replay Old Iron", 4), ("Replay The Liar's Spur", 4), ("Take a new walk", 4),
+]
+
+test "on a phone, whatever a button sets off is in view, whether or not the clock was running" {
+  set_time_limit(120s)
+  ((button, last), is_running) = (each(cues), each(true, false))
+  tab = open_walk(7)
+  tab.resize(360, 480)
+  play_hillsides(tab, 0, last)
+  if last == 4 {
+    tab.click("See how you did")
+  } else if button != "Next hillside" {
+    reach_question(tab)
+    tab.type("Wind from", "14")
+    tab.click("Turbine C")
+  }
+
+  if (tab.count(css("[aria-label='Pause']")) == 1) != is_running { tab.press("p") }
+  tab.scroll_by(css("h2"), 0.0, 300.0)
+  expect tab.bounding_box(css("#farm")).y < 0.0
+  tab.click(button)
   expect tab.bounding_box(css("#farm")).y >= 0.0
 }
 
