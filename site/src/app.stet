@@ -27,13 +27,6 @@ fn press_key(event: KeyEvent) {
   }
 }
 
-// On a phone the buttons are below the hillside, which has to be in view for what they set off.
-task show_hillside {
-  restart on game.round.is_playing, game.hillside
-
-  if game.round.is_playing or game.phase == :still { Window.scroll("html", 0, 0) }
-}
-
 view Page() {
   <div class="game" on.keydown={press_key(event)}>
     <header>

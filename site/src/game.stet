@@ -79,13 +79,21 @@ task name_walk {
   if linked_number() != opened { router.replace("?walk={opened}") }
 }
 
+// On a phone the buttons are below the hillside, which has to be in view for what they set off.
+fn show_hillside() { Window.scroll("html", 0, 0) }
+
+fn play() {
+  @round.play()
+  show_hillside()
+}
+
 pub fn play_or_pause() {
-  if @round.is_playing { @round.stop() } else { @round.play() }
+  if @round.is_playing { @round.stop() } else { play() }
 }
 
 pub fn watch_again() {
   @round.seek(@round.opening())
-  @round.play()
+  play()
 }
 
 pub fn pause() { @round.stop() }
@@ -113,7 +121,7 @@ pub fn reveal_front() {
   (walked, answered) = (@number, @hillside)
   @logbook.change(it => it.record(walked, answered, guess))
 
-  // Saving may have found a newer logbook and resumed from it, which took the replay away.
+  // Saving may find a newer logbook and resume from it, so the replay is shown only afterward.
   if @walk.guesses.get(Int(answered)) == guess { visit(answered) }
   if @walk.ahead() is none { record_best(@total) }
 }
@@ -139,6 +147,7 @@ fn resume() {
 pub fn visit(hillside: Hillside) {
   @hillside = hillside
   @round = @logbook.value.round_on(@number, hillside)
+  show_hillside()
 }
 
 // A hidden tab gets no frames, so a long gap counts as a short one, and no start is missed.
