@@ -73,3 +73,15 @@ test "whatever shows under a resting pointer is in the help too" {
 
   expect titled == known.size
 }
+
+test "a key that's held down does just what one press does" {
+  (pressed, held) = (open_question(7, :meadow), open_question(7, :meadow))
+  key = each("p", "b", "?")
+  pressed.press(key)
+  held.key_down(key)
+  for _ in 0..each(1, 2) { held.key_repeat(key) }
+  held.key_up(key)
+  for part in ["[aria-label='Pause']", ".picked", "dialog"] {
+    expect held.count(css(part)) == pressed.count(css(part))
+  }
+}
