@@ -20,6 +20,7 @@ fn open_help() {
 fn press_key(event: KeyEvent) {
   if event.key == "Escape" { sketching.cancel() }
   command = @listener.press(event, help.commands) else return
+  if event.repeat { return }
   match command {
     :play => game.play_or_pause()
     :pick(pick) => game.choose(pick)
