@@ -122,7 +122,8 @@ pub fn Round.closing(self) -> Int {
   claim every turbine in @farm.hidden { (turbine.start(@farm.front) <= result) == @is_revealed() }
 
   if not @is_revealed() { return @farm.pause }
-  last = @farm.hidden.map(turbine => turbine.start(@farm.front)).max() else @farm.pause
+  last = @farm.hidden.map(turbine => turbine.start(@farm.front)).max()
+    else panic("a farm hides at least two turbines")
   last + second / 2
 }
 
