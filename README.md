@@ -22,23 +22,28 @@ It's written in Stet, whose pages are experimental, and it has been tried only i
 ## An open question
 
 **Should the still farm be a hint?** It's set upwind, to leave room for the hidden turbines, so the
-first screen gives away the rough direction before anything turns. The brief doesn't forbid that,
-and moving the farms would change every link that's been shared, so they stay where they are.
+first screen gives away the rough direction before anything turns. A player who reads no start at
+all can average about 330 of 500 by it. On the last three hillsides, that earns far more than
+following the starts by eye. The brief doesn't forbid it, and moving the farms would change every
+link that's been shared, so they stay where they are. **Settle this before links are shared.**
 
-These guesses read no start at all. They're averaged over every walk, and a test keeps the figures
-true. A cleverer guess may do better. A blind arrow earns about 8 of 70, and a blind pick is right
-about one time in three, or in four on the last two hillsides.
+The alternative is to center each farm, on a larger map. That would end the hints in the first two
+columns of figures, but not those in the last two, which come of hiding only turbines that sleep.
 
-| Hillside | Arrow from the farm's middle to the map's | To the hidden turbines' middle | Nearest hidden turbine wakes first |
-|-|-:|-:|-:|
-| Open Meadow | 51 of 70 | 36 of 70 | 42% |
-| Old Iron | 52 | 37 | 47% |
-| The Long Ridge | 40 | 33 | 63% |
-| Two Pastures | 43 | 42 | 49% |
-| The Liar's Spur | 35 | 36 | 55% |
+These guesses read no start. They're averaged over every walk, and a test keeps the figures true. A
+cleverer guess may do better. A blind arrow earns about 8 of 70, and a blind pick is right about one
+time in three, or in four on the last two hillsides.
 
-The first arrow is within 3° on fewer than one farm in five. Each wind is also at least 50° from
-the one before.
+| Hillside | Arrow from the farm's middle to the map's | A pick by that arrow is right | Arrow to the hidden turbines' middle | Nearest hidden turbine wakes first |
+|-|-:|-:|-:|-:|
+| Open Meadow | 51 of 70 | 79% | 36 of 70 | 42% |
+| Old Iron | 52 | 79% | 37 | 47% |
+| The Long Ridge | 40 | 74% | 33 | 63% |
+| Two Pastures | 43 | 68% | 42 | 49% |
+| The Liar's Spur | 35 | 62% | 36 | 55% |
+
+An arrow from the early starts to the late ones earns 67, 59, 6, 9 and 8. The table's first arrow is
+within 3° on fewer than one farm in five. Each wind is also at least 50° from the one before.
 
 ## The rules that it keeps
 

@@ -2,23 +2,36 @@
 // figures, so change them together. A cleverer guess may do better than the ones tried here.
 import ./compass { Bearing }
 import ./farm { Farm }
+import ./front { Front }
 import ./hillsides { Hillside }
 import ./planting { plant, walk_count }
 import ./score { Guess }
 import ./turbine { Turbine }
+import ./pull
 
 table hints(hillside: Hillside) -> Hints {
-  :meadow   => Hints { still_points: 51, fog_points: 36, nearest_percent: 42 }
-  :iron     => Hints { still_points: 52, fog_points: 37, nearest_percent: 47 }
-  :ridge    => Hints { still_points: 40, fog_points: 33, nearest_percent: 63 }
-  :pastures => Hints { still_points: 43, fog_points: 42, nearest_percent: 49 }
-  :spur     => Hints { still_points: 35, fog_points: 36, nearest_percent: 55 }
+  :meadow   => Hints { still_points: 51, still_percent: 79, fog_points: 36, nearest_percent: 42 }
+  :iron     => Hints { still_points: 52, still_percent: 79, fog_points: 37, nearest_percent: 47 }
+  :ridge    => Hints { still_points: 40, still_percent: 74, fog_points: 33, nearest_percent: 63 }
+  :pastures => Hints { still_points: 43, still_percent: 68, fog_points: 42, nearest_percent: 49 }
+  :spur     => Hints { still_points: 35, still_percent: 62, fog_points: 36, nearest_percent: 55 }
+}
+
+// For comparison, the mean of 70 for an arrow from the early starts to the late ones.
+table eye_points(hillside: Hillside) -> Int {
+  :meadow   => 67
+  :iron     => 59
+  :ridge    => 6
+  :pastures => 9
+  :spur     => 8
 }
 
 data Hints {
   // The mean of 70 for an arrow from the middle of the farm to the middle of the map.
   still_points: Int,
-  // The same for one from the middle of the farm to the middle of the hidden turbines.
+  // How often that arrow points to the right hidden turbine.
+  still_percent: Int,
+  // The mean for an arrow from the middle of the farm to the middle of the hidden turbines.
   fog_points: Int,
   // How often the hidden turbine that's nearest to the middle of the farm wakes first.
   nearest_percent: Int,
@@ -44,6 +57,21 @@ fn nearest_wakes_first(farm: Farm) -> Bool {
   nearest == farm.hidden[farm.first]
 }
 
+// Picks as if the wind blew from the middle of the farm to the middle of the map, at a usual pace.
+fn still_pick_wakes_first(farm: Farm) -> Bool {
+  (x, y) = middle_of(farm.seen)
+  supposed = Front.blowing(compass.source_of(550.0 - x, 380.0 - y), 9000)
+  farm.hidden.min_by(turbine => turbine.start(supposed)) == farm.hidden[farm.first]
+}
+
+fn points_by_eye(farm: Farm) -> Int {
+  pulled = pull.pull_of(farm)
+  points_for(
+    farm,
+    compass.turned(compass.turned(farm.front.bearing(), pulled.shape), pulled.weight),
+  )
+}
+
 fn every_farm_on(hillside: Hillside) -> List<Farm> {
   List.filled_by(walk_count, i => plant(i + 1, hillside))
 }
@@ -56,9 +84,12 @@ test "the turbines' places give away just as much as README.md says" {
   farms = every_farm_on(hillside)
   expect hints(hillside) == Hints {
     still_points: mean(farms.sum(farm => points_toward(farm, (550.0, 380.0)))),
+    still_percent: mean(100 * farms.count(still_pick_wakes_first)),
     fog_points: mean(farms.sum(farm => points_toward(farm, middle_of(farm.hidden)))),
     nearest_percent: mean(100 * farms.count(nearest_wakes_first)),
   }
+
+  expect mean(farms.sum(points_by_eye)) == eye_points(hillside)
 
   // The hint is rough: it's within the 3° that earn full points on under a fifth of the farms.
   expect farms.count(farm => points_toward(farm, (550.0, 380.0)) == 70) < walk_count / 5
