@@ -67,9 +67,9 @@ round that isn't revealed, and that only handing in an arrow and a pick reveals 
 seeking, aiming and choosing can't, and nothing that's done to a round changes its farm or a
 revealed answer. game.stet can replace the whole round, which those proofs don't cover. That the
 round on show is this hillside's, and is revealed just if the walk has its answer, is checked after
-every event in the page tests. A script checks, on eight walks, that the markup of the first screen
-and of the question depends on nothing in the farm but the turbines and the starts in view. The page
-plants its own farms, so none of this hides anything from someone who reads its code.
+every event in the page tests. A script checks, on eight walks, that the markup of the first screen,
+of the gust and of the question depends on nothing in the farm but the turbines and the starts in
+view. The page plants its own farms, so none of this hides anything from someone who reads its code.
 
 **No rotor's heading reveals the wind.** A turbine has no heading, and the view that draws one is
 never given the front. This isn't proved. A script plays eight walks in the built site, and checks

@@ -37,13 +37,13 @@ function takeApart() {
   // These have the starts, once they've been watched.
   if (!slider.disabled) {
     slider.removeAttribute("aria-valuetext");
-    for (const part of all(".clock, .mark:not(.lettered), .seen-label")) part.remove();
+    for (const part of all(".clock, .count, .mark:not(.lettered), .seen-label")) part.remove();
   }
 
   takeOut(".seen-label", weightOf);
   takeOut(".hidden-label", (label) => `${label.querySelector(".letter").textContent} ${weightOf(label)}`);
   takeOut(".looming .turbine", weightOf);
-  takeOut(".turbine", (turbine) => `${weightOf(turbine)} ${slider.disabled}`);
+  takeOut(".turbine", (turbine) => `${weightOf(turbine)} ${turbine.querySelector(".turning") !== null}`);
   takeOut(".choices button", (button) => button.textContent.match(/[A-D]\+\d\.\d/)[0]);
   return { parts, rest: page.outerHTML, clearings: clearings.sort(), inView: inView.sort() };
 }
@@ -55,13 +55,15 @@ function expectUsual(name, markup, where) {
   assert.deepEqual({ where, name, markup: lines(markup) }, { where, name, markup: lines(usual.get(name)) });
 }
 
-const looks = await lookAtWalks(walks, takeApart, ["still", "answering"]);
-assert.equal(looks.length, walks.length * 5 * 2);
+const looks = await lookAtWalks(walks, takeApart, ["still", "watching", "answering"]);
+assert.equal(looks.length, walks.length * 5 * 3);
 for (const { where, hillside, stage, found } of looks) {
   assert.ok(found.inView.length >= 6, `${where}: turbines are missing`);
   assert.deepEqual(found.clearings, found.inView, `${where}: the fog is cleared elsewhere`);
   const isHidden = ({ name }) => name.startsWith(".hidden-label") || name.startsWith(".looming");
   assert.equal(found.parts.some(isHidden), stage === "answering", `${where}: the hidden turbines`);
+  const turning = found.parts.filter(({ name }) => /^\.turbine .* true$/.test(name)).length;
+  if (stage !== "watching") assert.equal(turning, stage === "still" ? 0 : found.inView.length, where);
   for (const { name, markup } of found.parts) expectUsual(name, markup, where);
   expectUsual(`the rest of hillside ${hillside}, ${stage}`, found.rest, where);
 }
