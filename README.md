@@ -84,15 +84,17 @@ never scores less. Turning a front into degrees and adding up the total are only
 **An answer isn't lost while its tab is open.** It's proved that a hillside is recorded once, in its
 turn and on its own walk, that nothing which is done to the tab's logbook changes or drops an
 answer, and that a saved logbook reads back the same. game.stet could replace the whole logbook,
-which those proofs don't cover. That links, reloads and Back keep every answer is tested,
-and so is keeping an arrow and a pick that haven't been handed in.
+which those proofs don't cover. That links, reloads and Back keep every answer is tested, and so is
+keeping an arrow and a pick that haven't been handed in. If the browser saves nothing, the game goes
+on, but a reload starts the walk again.
 
 **A link always gives the same walk.** This isn't proved. A test compares every farm of every walk
 with a fingerprint, both natively and as the page's JavaScript, and page tests follow a few links.
 
 Also tested on every farm of every walk, and not proved: that planting finds a farm, which the proofs
 about a walk assume; that an arrow 4° out still points to the right hidden turbine; that turbines
-leave room for their labels; and all that's said below of the pull and of where the hidden turbines stand.
+leave room for their labels; and all that's said below of the pull and of where the hidden turbines
+stand.
 
 ## What the brief left open
 
