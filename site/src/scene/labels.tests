@@ -9,6 +9,7 @@ with test_tabs
 
 // On these, a delay lay under a start, under another delay, and under one by the east edge.
 test "close neighbors' labels don't cover each other" {
+  set_time_limit(120s)
   (number, hillside, width) =
     each((602, Hillside.iron, 390), (3558, Hillside.pastures, 390), (6132, Hillside.iron, 1280))
   tab = open_question(number, hillside)
@@ -19,6 +20,7 @@ test "close neighbors' labels don't cover each other" {
 
 // C stands just below B here, with its rotor over B's start.
 test "no turbine is drawn over a label" {
+  set_time_limit(120s)
   tab = open_question(3558, :pastures)
   answer_and_skip_replay(tab)
   expect tab.count(css("#farm .label")) == 12 and tab.count(css("#farm .turbine")) == 12

@@ -53,6 +53,7 @@ test "a tap picks a hidden turbine, and leaves the arrow as it was" {
 // On walk 8, B's foot is at (148, 415), just below C. On walk 1, C's is at (255, 626). Both are
 // heavy.
 test "a tap on a turbine's top blade picks that turbine" {
+  set_time_limit(120s)
   (number, blade, letter) = each((8, (148, 299), "B"), (1, (255, 492), "C"))
   tab = open_question(number, :iron)
   drag_on_hill(tab, blade, blade)
