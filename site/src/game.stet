@@ -51,6 +51,7 @@ pub live total = @scores.sum(result => result.points())
 pub live farm = @round.farm
 pub live phase = @round.phase
 pub live has_watched = @phase is :answering | :revealed(_)
+pub live shows_hidden = @round.shows_hidden()
 pub live seen_starts = starts.seen_in_order(@farm)
 pub live hidden_starts = starts.hidden_starts(@farm)
 pub live zero = rounds.first_start(@farm)

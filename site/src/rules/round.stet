@@ -40,6 +40,10 @@ pub type Round {
   claim every method except [reveal_front] {
     if @phase is :revealed(_) { old @phase is :revealed(_) }
   }
+  // The hidden turbines stand downwind, so the arrow is final once they've been seen.
+  claim every method {
+    if (old self).shows_hidden() { @shows_hidden() and @arrow == old @arrow }
+  }
   // Only the player changes an answer that's half made, so watching again never loses it.
   claim every method except [aim, choose] { @arrow == old @arrow and @pick == old @pick }
   claim every method {
@@ -80,6 +84,8 @@ pub fn Round.replay(take farm: Farm, guess: Guess) -> Round {
 }
 
 pub fn Round.is_revealed(self) -> Bool { @phase is :revealed(_) }
+
+pub fn Round.shows_hidden(self) -> Bool { @phase is :answering | :revealed(_) }
 
 pub fn Round.is_turning(self, turbine: Turbine) -> Bool {
   claim result == (@clock >= @farm.front.reaches(turbine.spot) + turbine.weight.delay)

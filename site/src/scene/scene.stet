@@ -42,10 +42,10 @@ pub view Scene() {
           <arrows.Sketch bearing={bearing} placement={sketching.placement}/>
         </g>
       }
-      if game.has_watched { <HiddenTurbines/> }
+      if game.shows_hidden { <HiddenTurbines/> }
       <SeenTurbines/>
       // The labels come last, so that no rotor covers one.
-      if game.has_watched { <HiddenLabels/> }
+      if game.shows_hidden { <HiddenLabels/> }
       <SeenLabels/>
     </svg>
     <Caption/>
