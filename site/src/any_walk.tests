@@ -1,7 +1,7 @@
 // The other page tests have answers for walk 7 that were worked out by hand. These take any walk,
 // and compare the page with plain sums on its farms, which rules/links.tests pins.
 import test_tabs { BrowserTab, css, open_tab }
-import ./playing { answer, open_walk, play_hillsides, skip_gust }
+import ./playing { answer, lock, open_walk, pick_and_reveal, play_hillsides, skip_gust }
 import ./rules/farm { Farm }
 import ./rules/hillsides { Hillside }
 import ./rules/planting { WalkNumber }
@@ -72,19 +72,21 @@ const letters: List<Text> = ["A", "B", "C", "D"]
 fn play_truly(tab: BrowserTab, farm: Farm) {
   expect_standing(tab, farm.seen)
   skip_gust(tab)
-  expect_standing(tab, farm.seen + farm.hidden)
+  expect_standing(tab, farm.seen)
   for turbine in farm.seen {
     order = farm.seen.count(other => wakes_at(farm, other) <= wakes_at(farm, turbine))
     expect labels_at(tab, turbine) == ["{order}", time_label(farm, turbine)] + delay_labels(turbine)
   }
 
+  lock(tab, farm.front.bearing())
+  expect_standing(tab, farm.seen + farm.hidden)
   for i, turbine in farm.hidden {
     expect labels_at(tab, turbine) == [letters[i]] + delay_labels(turbine)
   }
 
   starts = farm.hidden.map(turbine => wakes_at(farm, turbine))
   first = starts.find(starts.min() else 0) else panic("nothing is hidden")
-  answer(tab, farm.front.bearing(), letters[first])
+  pick_and_reveal(tab, letters[first])
   expect_edge_at(tab, farm, 20)
   tab.type("Time", tab.attribute("Time", "max") else panic("the clock has no end"))
   for i, turbine in farm.hidden {

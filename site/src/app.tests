@@ -1,6 +1,6 @@
 import test_tabs { css, open_tab, wait }
 import ./playing {
-  answer, open_walk, play_hillsides, reach_question, skip_gust, turning_count, watch,
+  answer, lock, open_walk, play_hillsides, reach_question, skip_gust, turning_count, watch,
 }
 import ./rules/planting
 
@@ -26,6 +26,7 @@ test "a heavy turbine shows its delay, and starts after a lighter one that's dow
     == ["0.0 s", "0.3 s", "0.9 s", "1.7 s", "2.0 s", "2.2 s", "2.6 s", "4.7 s"]
   expect tab.texts(css(".seen-label .delay")) == ["+1.2", "+1.2", "+0.5", "+0.5", "+1.2"]
   expect tab.texts(css(".seen-label[transform='translate(748 95)'] text")) == ["2", "0.3 s", "+1.2"]
+  lock(tab, 14)
   expect tab.texts(css(".hidden-label .delay")) == ["+0.5", "+1.2"]
   expect tab.texts(css(".choices small")) == ["+0.5 s", "+0.0 s", "+1.2 s"]
 }
@@ -73,7 +74,7 @@ test "a walk adds up, and looking back at a hillside changes nothing" {
 test "a double click reveals the front once, and stays on its replay" {
   tab = open_walk(7)
   watch(tab)
-  tab.type("Wind from", "252")
+  lock(tab, 252)
   tab.click("Turbine B")
   tab.double_click("Reveal the front")
   expect tab.texts(css(".progress li")) == ["100", "·", "·", "·", "·"]
@@ -101,7 +102,7 @@ test "on a phone the replay comes into view, even if the gust was being watched 
 
 // Each button that sets something off on the hillside, with the last hillside to answer before it.
 const cues = [
-  ("Watch again", 0), ("Reveal the front", 0), ("Next hillside", 0),
+  ("Watch again", 0), ("Lock in the arrow", 0), ("Reveal the front", 0), ("Next hillside", 0),
   ("Replay Old Iron", 4), ("Replay The Liar's Spur", 4), ("Take a new walk", 4),
 ]
 
@@ -116,7 +117,10 @@ test "on a phone, whatever a button sets off is in view, whether or not the cloc
   } else if button != "Next hillside" {
     reach_question(tab)
     tab.type("Wind from", "14")
-    tab.click("Turbine C")
+    if button != "Lock in the arrow" {
+      tab.click("Lock in the arrow")
+      tab.click("Turbine C")
+    }
   }
 
   if (tab.count(css("[aria-label='Pause']")) == 1) != is_running { tab.press("p") }

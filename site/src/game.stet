@@ -5,7 +5,7 @@ import ./rules/compass { Bearing }
 import ./rules/hillsides { Hillside }
 import ./rules/logbook as logbooks { Logbook }
 import ./rules/planting { WalkNumber }
-import ./rules/round as rounds { Draft }
+import ./rules/round as rounds
 import ./rules/score { Pick }
 import ./rules/starts
 import ./rules/walk { Walk }
@@ -50,7 +50,8 @@ pub live total = @scores.sum(result => result.points())
 // The round changes on every frame, and views that read only these are spared the work.
 pub live farm = @round.farm
 pub live phase = @round.phase
-pub live has_watched = @phase is :answering | :revealed(_)
+pub live is_answering = @phase is :aiming | :picking
+pub live has_watched = @phase is :aiming | :picking | :revealed(_)
 pub live shows_hidden = @round.shows_hidden()
 pub live seen_starts = starts.seen_in_order(@farm)
 pub live hidden_starts = starts.hidden_starts(@farm)
@@ -106,14 +107,20 @@ pub fn aim(bearing: Bearing?) {
   keep_draft()
 }
 
+pub fn lock_arrow() {
+  @round.lock_arrow()
+  keep_draft()
+  show_hillside()
+}
+
 pub fn choose(pick: Pick) {
   @round.choose(pick)
   keep_draft()
 }
 
 fn keep_draft() {
-  if @phase != :answering { return }
-  (walked, asked, draft) = (@number, @hillside, Draft { arrow: @round.arrow, pick: @round.pick })
+  draft = @round.draft() else return
+  (walked, asked) = (@number, @hillside)
   @logbook.change(it => it.keep_draft(walked, asked, draft))
 }
 

@@ -1,6 +1,6 @@
 import test_tabs { BrowserTab, css, open_blank_tab, open_tab }
 import ./playing {
-  answer, answer_on_cached_page, open_walk, play_hillsides, saves_of, skip_gust, watch,
+  answer, answer_on_cached_page, lock, open_walk, play_hillsides, saves_of, skip_gust, watch,
 }
 
 with test_tabs
@@ -18,7 +18,7 @@ test "a reload keeps the answers, and doesn't offer a revealed hillside again" {
 test "a reload keeps an answer that's half made" {
   tab = open_walk(7)
   skip_gust(tab)
-  tab.type("Wind from", "244")
+  lock(tab, 244)
   tab.click("Turbine B")
   tab.reload()
   expect tab.texts(css(".reading")) == ["From the south-west, 244°"]
@@ -111,6 +111,18 @@ test "a save with an answer for each hillside is taken up, and one with more is 
   expect whole.texts(css(".progress li")) == ["100", "0", "44", "30", "0"]
   overlong = open_with_save(address, save, saved_walk_7(`{"bearing":252,"pick":1}`, 6))
   expect overlong.is_visible("Hillside 1 of 5") and overlong.texts(css(".total")) == ["0 points"]
+}
+
+test "a half-made answer from before there was a lock comes back as an unlocked arrow with no pick" {
+  tab = open_blank_tab()
+  walks = `"walks":[[7,` + saved_walk_7(`{"bearing":252,"pick":1}`, 1) + "]]"
+  tab.store(:tab, "logbook", `{"latest":7,"drafts":[[7,{"arrow":20,"pick":2}]],` + walks + "}")
+  tab.visit("/")
+  expect tab.is_visible("Hillside 2 of 5") and tab.texts(css(".total")) == ["100 points"]
+  expect tab.value("Wind from") == "20" and tab.is_enabled("Wind from")
+  expect tab.count(css(".hidden-label")) == 0
+  tab.click("Lock in the arrow")
+  expect tab.count(css(".hidden-label")) == 3 and tab.count(css(".picked")) == 0
 }
 
 test "a saved pick of a turbine that isn't there is just a wrong pick" {

@@ -8,10 +8,12 @@ import ./words
 
 pub type Action = play | pick(Pick) | help
 
+live pick_count = if game.shows_hidden { game.hillside.hidden_count } else { 0 }
+
 pub live commands = [
   Command { id: Action.play, label: "Play or pause", keys: "p" },
   Command { id: Action.help, label: "How to play", keys: "?" },
-] + List.filled_by(game.hillside.hidden_count, i => pick_command(Pick(i)))
+] + List.filled_by(@pick_count, i => pick_command(Pick(i)))
 
 fn pick_command(pick: Pick) -> Command<Action> {
   letter = words.letter(pick)

@@ -1,5 +1,5 @@
 import test_tabs { BrowserTab, css, role, wait }
-import ./playing { drag_on_hill, open_question, open_walk, turning_count }
+import ./playing { drag_on_hill, lock, open_question, open_walk, turning_count }
 import ./rules/hillsides { Hillside }
 import ./rules/planting
 import ./rules/starts
@@ -24,6 +24,8 @@ test "a hillside can be played with the keys alone, as the caption prompts" {
   wait(8s)
   expect tab.texts(css(".caption")) == ["Drag an arrow the way the wind went"]
   tab.press_in("Turn clockwise", "enter")
+  expect tab.texts(css(".caption")) == ["Lock in the arrow to see into the fog"]
+  tab.press_in("Lock in the arrow", "enter")
   expect tab.texts(css(".caption")) == ["Now tap the turbine in the fog that wakes next"]
   tab.press("d")
   expect tab.is_disabled("Reveal the front")
@@ -51,13 +53,14 @@ test "wherever a drag can lay the edge on a turbine, the panel can lay the same 
   hillside = each(Hillside.meadow, Hillside.spur)
   (tab, farm) = (open_question(3, hillside), planting.plant(3, hillside))
   for i, start in starts.seen_in_order(farm) + starts.hidden_starts(farm) {
+    if i == farm.seen.size { tab.click("Lock in the arrow") }
     name = if i < farm.seen.size { "{i + 1}" } else { "{words.letter(i - farm.seen.size)}" }
     drag_on_hill(tab, (20, 100 + 50 * i), (start.turbine.spot.x, start.turbine.spot.y))
     (dragged, bearing) = (sketch_on(tab), tab.value("Wind from"))
     drag_on_hill(tab, (500, 300), (500, 20))
     expect sketch_on(tab) != dragged
     tab.type("Lay the edge on turbine", name)
-    tab.type("Wind from", bearing)
+    if i < farm.seen.size { tab.type("Wind from", bearing) }
     expect sketch_on(tab) == dragged and tab.value("Lay the edge on turbine") == name
   }
 }
@@ -76,6 +79,7 @@ test "whatever shows under a resting pointer is in the help too" {
 
 test "a key that's held down does just what one press does" {
   (pressed, held) = (open_question(7, :meadow), open_question(7, :meadow))
+  for tab in [pressed, held] { lock(tab, 120) }
   key = each("p", "b", "?")
   pressed.press(key)
   held.key_down(key)

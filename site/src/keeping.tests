@@ -2,7 +2,9 @@
 // including one that's half made.
 import random { Rng }
 import test_tabs { BrowserTab, css, open_tab }
-import ./playing { Saves, answer, answer_on_cached_page, reach_question, saves_of }
+import ./playing {
+  Saves, answer_on_cached_page, lock, locked_arrow, pick_and_reveal, reach_question, saves_of,
+}
 import ./rules/hillsides { Hillside }
 import ./rules/planting
 import ./rules/score { Guess }
@@ -26,15 +28,16 @@ fn expect_points(tab: BrowserTab, number: Link, guesses: [Guess]) {
 // What the hillside shows of an answer that hasn't been handed in.
 fn draft_on(tab: BrowserTab) -> List<Text> {
   if tab.count(css(".paint")) > 0 { return [] }
-  tab.texts(css(".done .reading")) + tab.texts(css(".picked .letter"))
+  tab.texts(css(".done :is(h3, .reading)")) + tab.texts(css(".picked .letter"))
 }
 
 fn fiddle(tab: BrowserTab, edit rng: Rng) {
   reach_question(tab)
   match rng.below(3) {
+    _ if locked_arrow(tab) is not none => tab.press(words.letter(rng.below(3)).lower_ascii())
     0 => tab.type("Wind from", "{rng.below(360)}")
     1 => tab.click("Turn clockwise")
-    else => tab.press(words.letter(rng.below(3)).lower_ascii())
+    else => lock(tab, rng.below(360))
   }
 }
 
@@ -73,16 +76,18 @@ test "no way of moving between walks loses or changes an answer" {
     expect_points(tab, number, guesses)
     expect draft_on(tab) == (drafts.get(number) else [])
     if guesses.size == 5 { continue }
-    guess = Guess { bearing: rng.below(360), pick: rng.below(3) }
+    locked = locked_arrow(tab)
+    var guess = Guess { bearing: locked else rng.below(360), pick: rng.below(3) }
     if move == :wake_earlier_page {
       (saves, given_then) = history[rng.below(history.size)]
-      answer_on_cached_page(tab, saves, guess.bearing, words.letter(guess.pick))
+      guess.bearing = answer_on_cached_page(tab, saves, rng.below(360), words.letter(guess.pick))
 
       // That page may have been on a hillside that has since been answered.
       if (given_then.get(number) else []) == guesses { guesses.push(guess) }
     } else {
       reach_question(tab)
-      answer(tab, guess.bearing, words.letter(guess.pick))
+      if locked is none { lock(tab, guess.bearing) }
+      pick_and_reveal(tab, words.letter(guess.pick))
       guesses.push(guess)
     }
 

@@ -1,7 +1,10 @@
 // An answer comes in two steps. The arrow is locked before anything of the hidden turbines shows.
 import random { Rng }
 import test_tabs { BrowserTab, css }
-import ./playing { drag_on_hill, open_question, point_to, reach_question }
+import ./playing {
+  drag_on_hill, lock, locked_arrow, open_question, open_walk, pick_and_reveal, point_to,
+  reach_question, watch,
+}
 
 with test_tabs
 
@@ -10,6 +13,49 @@ test "no hidden turbine shows while the arrow can still be drawn" {
   tab = open_question(7, :spur)
   expect not tab.is_disabled("Wind from")
   expect tab.count(css(".turbine")) == 6 and tab.count(css(".hidden-label")) == 0
+}
+
+fn picked(tab: BrowserTab) -> List<Text> { tab.texts(css(".picked .letter")) }
+
+fn edge_list(tab: BrowserTab) -> Text { tab.texts(css("option")).join(" ") }
+
+test "the page asks for the arrow alone, and for the pick once that's locked" {
+  tab = open_walk(7)
+  watch(tab)
+  expect tab.count(css(".turbine")) == 8 and tab.count(css(".seen-label .time")) == 8
+  expect not shows_a_letter(tab) and tab.is_disabled("Lock in the arrow")
+  expect tab.has_text(css(".warning"), "Locking is final")
+  tab.press("b")
+  tab.type("Wind from", "120")
+  tab.press("b")
+  expect tab.is_enabled("Lock in the arrow") and edge_list(tab) == "None 1 2 3 4 5 6 7 8"
+
+  tab.click("Lock in the arrow")
+  expect tab.texts(css(".hidden-label .letter")) == ["A", "B", "C"] and picked(tab) == []
+  expect tab.count(css(".fogbound")) == 3 and tab.count(css(".looming .turning")) == 0
+  expect edge_list(tab) == "None 1 2 3 4 5 6 7 8 A B C"
+  expect tab.texts(css(".total")) == ["0 points"] and tab.count(css(".verdict, .paint, .fan")) == 0
+  expect tab.is_disabled("Reveal the front")
+  tab.click("Turbine A")
+  tab.click("Turbine C")
+  tab.click("Reveal the front")
+  expect tab.texts(css(".verdict dt"))
+    == ["You drew 120°, which is 132° off", "B woke first, and you said C"]
+}
+
+test "an arrow that's locked 4° out earns 98 with the right pick, and the next hillside starts afresh" {
+  set_time_limit(120s)
+  tab = open_walk(7)
+  for i, (wind, letter) in [(252, "B"), (14, "C"), (283, "B"), (229, "C"), (177, "C")] {
+    if i > 0 { tab.click("Next hillside") }
+    expect tab.is_visible("Let the wind come") and tab.count(css(".sketch, .looming")) == 0
+    reach_question(tab)
+    expect tab.is_visible("No arrow yet") and locked_arrow(tab) is none and not shows_a_letter(tab)
+    lock(tab, wind + 4)
+    pick_and_reveal(tab, letter)
+  }
+
+  expect tab.texts(css(".progress li")) == ["98", "98", "98", "98", "98"]
 }
 
 type Move = slide | turn | drag | drop_drag | pick | watch_again | go_on | reload | glance_at_link

@@ -39,8 +39,22 @@ pub fn drag_on_hill(tab: BrowserTab, from: (Int, Int), to: (Int, Int)) {
   tab.pointer_up()
 }
 
-pub fn answer(tab: BrowserTab, bearing: Int, letter: Str) {
+pub fn lock(tab: BrowserTab, bearing: Int) {
   tab.type("Wind from", "{bearing}")
+  tab.click("Lock in the arrow")
+}
+
+pub fn locked_arrow(tab: BrowserTab) -> Int? {
+  if not tab.texts(css("h3")).has("Your arrow is locked") { return none }
+  tab.value("Wind from").to_int()
+}
+
+pub fn answer(tab: BrowserTab, bearing: Int, letter: Str) {
+  lock(tab, bearing)
+  pick_and_reveal(tab, letter)
+}
+
+pub fn pick_and_reveal(tab: BrowserTab, letter: Str) {
   tab.click("Turbine {letter}")
   tab.click("Reveal the front")
 }
@@ -52,8 +66,14 @@ pub fn saves_of(tab: BrowserTab) -> Saves {
 }
 
 // Back can wake a page from the browser's cache, as it was when `earlier` was saved. This hands in
-// an answer on such a page, before it has heard of anything that's been saved since.
-pub fn answer_on_cached_page(tab: BrowserTab, earlier: Saves, bearing: Int, letter: Str) {
+// an answer on such a page, before it has heard of anything that's been saved since. It returns the
+// arrow that was handed in, which is `bearing` unless the page had another locked.
+pub fn answer_on_cached_page(
+  tab: BrowserTab,
+  earlier: Saves,
+  bearing: Int,
+  letter: Str,
+) -> ignorable Int {
   latest = saves_of(tab)
   for key, _ in latest {
     tab.store(:tab, key, earlier.get(key) else none, is_heard: false)
@@ -61,10 +81,12 @@ pub fn answer_on_cached_page(tab: BrowserTab, earlier: Saves, bearing: Int, lett
 
   tab.reload()
   reach_question(tab)
-  tab.type("Wind from", "{bearing}")
+  if locked_arrow(tab) is none { lock(tab, bearing) }
+  arrow = locked_arrow(tab) else panic("the arrow wasn't locked")
   tab.click("Turbine {letter}")
   for key, text in latest { tab.store(:tab, key, text, is_heard: false) }
   tab.click("Reveal the front")
+  arrow
 }
 
 // Gives any answer to the hillsides before this one, and stops at its question.

@@ -55,13 +55,13 @@ function expectUsual(name, markup, where) {
   assert.deepEqual({ where, name, markup: lines(markup) }, { where, name, markup: lines(usual.get(name)) });
 }
 
-const looks = await lookAtWalks(walks, takeApart, ["still", "watching", "answering"]);
-assert.equal(looks.length, walks.length * 5 * 3);
+const looks = await lookAtWalks(walks, takeApart, ["still", "watching", "aiming", "picking"]);
+assert.equal(looks.length, walks.length * 5 * 4);
 for (const { where, hillside, stage, found } of looks) {
   assert.ok(found.inView.length >= 6, `${where}: turbines are missing`);
   assert.deepEqual(found.clearings, found.inView, `${where}: the fog is cleared elsewhere`);
   const isHidden = ({ name }) => name.startsWith(".hidden-label") || name.startsWith(".looming");
-  assert.equal(found.parts.some(isHidden), stage === "answering", `${where}: the hidden turbines`);
+  assert.equal(found.parts.some(isHidden), stage === "picking", `${where}: the hidden turbines`);
   const turning = found.parts.filter(({ name }) => /^\.turbine .* true$/.test(name)).length;
   if (stage !== "watching") assert.equal(turning, stage === "still" ? 0 : found.inView.length, where);
   for (const { name, markup } of found.parts) expectUsual(name, markup, where);

@@ -1,5 +1,5 @@
 .step { display: grid; gap: 0.5rem; margin-bottom: 0.4rem; counter-increment: step }
-.step p { margin: 0; font-size: 0.9rem; color: var(--muted-foreground) }
+.step p, .warning { margin: 0; font-size: 0.9rem; color: var(--muted-foreground) }
 h3 { display: flex; align-items: center; gap: 0.5rem; margin: 0; font-size: 1.05rem }
 
 h3::before {

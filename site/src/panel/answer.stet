@@ -1,4 +1,4 @@
-// The two halves of an answer. Each can be given here or on the hillside.
+// The two steps of an answer. The arrow and the pick can each be given here or on the hillside.
 import icons { Icon }
 import ../game
 import ../rules/compass { Bearing, Turn }
@@ -7,16 +7,28 @@ import ../rules/score { Pick }
 import ../scene/sketching
 import ../words
 
+live is_locked = game.phase == :picking
+
 pub view Answer() {
   <Direction/>
-  <Prediction/>
-  <button
-    class="primary"
-    disabled={game.round.arrow is none or game.round.pick is none}
-    on.click={game.reveal_front()}
-  >
-    "Reveal the front"
-  </button>
+  if @is_locked {
+    <Prediction/>
+    <button class="primary" disabled={game.round.pick is none} on.click={game.reveal_front()}>
+      "Reveal the front"
+    </button>
+  } else {
+    <p id="warning" class="warning">
+      "Locking is final: the arrow can't be turned again. Then the turbines in the fog appear, and you pick one."
+    </p>
+    <button
+      class="primary"
+      aria-describedby="warning"
+      disabled={game.round.arrow is none}
+      on.click={game.lock_arrow()}
+    >
+      <Icon name={icons.lock}/>"Lock in the arrow"
+    </button>
+  }
   <button on.click={game.watch_again()}><Icon name={icons.repeat}/>"Watch again"</button>
 }
 
@@ -29,13 +41,22 @@ view Direction() {
   live arrow = game.round.arrow
 
   <div class="step" class.done={@arrow is not none}>
-    <h3>"Draw the wind"</h3>
-    <p>"Drag across the hill the way the gust went. The dashed line is its edge."</p>
+    if @is_locked {
+      <h3>"Your arrow is locked"</h3>
+    } else {
+      <h3>"Draw the wind"</h3>
+      <p>"Drag across the hill the way the gust went. The dashed line is its edge."</p>
+    }
     <p class="reading" role="status">
       if @arrow is some(bearing) { "From the {words.wind(bearing)}" } else { "No arrow yet" }
     </p>
     <div class="dial">
-      <button class="icon" aria-label="Turn anticlockwise" on.click={nudge(-1)}>
+      <button
+        class="icon"
+        aria-label="Turn anticlockwise"
+        disabled={@is_locked}
+        on.click={nudge(-1)}
+      >
         <Icon name={icons.rotate_ccw}/>
       </button>
       <input
@@ -44,10 +65,11 @@ view Direction() {
         aria-valuetext={@arrow.map(bearing => words.wind(bearing)) else "not drawn"}
         min={if @arrow is none { undrawn } else { 0 }}
         max="359"
+        disabled={@is_locked}
         value={@arrow else undrawn}
         on.input={game.aim(Bearing.of(value))}
       />
-      <button class="icon" aria-label="Turn clockwise" on.click={nudge(1)}>
+      <button class="icon" aria-label="Turn clockwise" disabled={@is_locked} on.click={nudge(1)}>
         <Icon name={icons.rotate_cw}/>
       </button>
     </div>
@@ -64,6 +86,7 @@ fn landmarks() -> List<Landmark> {
     all.push(Landmark { name: "{i + 1}", spot: start.turbine.spot })
   }
 
+  if not game.shows_hidden { return all }
   for i, turbine in game.farm.hidden {
     all.push(Landmark { name: words.letter(Pick(i)), spot: turbine.spot })
   }

@@ -31,7 +31,7 @@ view Guide() {
   match game.phase {
     :still => <Invitation/>
     :watching => <Watching/>
-    :answering => <Answer/>
+    :aiming | :picking => <Answer/>
     :revealed(guess) => <Verdict guess={guess}/>
   }
 }

@@ -1,13 +1,14 @@
 import test_tabs { css, wait }
-import ../playing { answer, open_walk, turning_count, watch }
+import ../playing { answer, lock, open_walk, pick_and_reveal, turning_count, watch }
 
 with test_tabs
 
 test "the front isn't revealed until there's both an arrow and a pick" {
   tab = open_walk(7)
   watch(tab)
-  expect tab.is_disabled("Reveal the front")
-  if each(true, false) { tab.click("Turbine A") } else { tab.type("Wind from", "100") }
+  tab.type("Wind from", "100")
+  expect tab.count("Reveal the front") == 0
+  tab.click("Lock in the arrow")
   expect tab.is_disabled("Reveal the front")
 }
 
@@ -34,12 +35,13 @@ test "an arrow that's drawn backward is told so" {
 test "the hidden turbines sleep until the replay, where the winner wakes alone" {
   tab = open_walk(7)
   watch(tab)
+  lock(tab, 252)
   tab.click("Play")
   wait(30s)
   expect tab.count(css(".fogbound")) == 3 and tab.count(css(".looming .turning")) == 0
   expect tab.count(css(".paint")) == 0 and tab.count(css(".first")) == 0
   expect tab.texts(css(".hidden-label .time")) == [] and tab.texts(css(".lettered")) == []
-  answer(tab, 252, "A")
+  pick_and_reveal(tab, "A")
   expect turning_count(tab) == 0 and tab.count(css(".paint")) == 1
   tab.type("Time", "56")
   expect turning_count(tab) == 9 and tab.count(css(".fogbound")) == 2

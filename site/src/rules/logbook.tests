@@ -16,7 +16,7 @@ test "a draft is kept only for the hillside that's being asked about, and until 
   expect logbook.round_on(7, :meadow).phase == :still
   logbook.keep_draft(7, :meadow, Draft { arrow: 200, pick: 3 })
   resumed = logbook.round_on(7, :meadow)
-  expect resumed.phase == :answering and resumed.arrow == 200 and resumed.pick is none
+  expect resumed.phase == :aiming and resumed.arrow == 200 and resumed.pick is none
   expect resumed.farm.seen.all(turbine => resumed.is_turning(turbine))
   expect logbook.round_on(8, :meadow).phase == :still and not logbook.unplayed().has(7)
   logbook.record(7, :meadow, guess)

@@ -10,10 +10,12 @@ import ./turbine { Turbine }
 // How long the hillside stays still before the first turbine starts.
 const hush = 1_500_000
 
-pub type Phase = still | watching | answering | revealed(Guess)
+// An answer comes in two steps. Locking the arrow ends the first, and brings out the hidden
+// turbines.
+pub type Phase = still | watching | aiming | picking | revealed(Guess)
 
-// An answer that hasn't been handed in.
-pub data Draft { arrow: Bearing?, pick: Pick? }
+// An answer that hasn't been handed in. One from an earlier release may have a pick and no lock.
+pub data Draft { arrow: Bearing?, pick: Pick?, is_locked: Bool = false }
 pub Draft is Json
 
 pub type Round {
@@ -26,10 +28,11 @@ pub type Round {
 }
   // However the clock is played or dragged, it can't pass the pause until the answer is in.
   claim @phase is :revealed(_) or @clock <= @farm.pause
-  // Nothing is drawn or picked before the gust has been watched, and a replay shows its own answer.
+  // The gust comes before the arrow, and the arrow before the pick. A replay shows its own answer.
   claim match @phase {
     :still | :watching => @arrow is none and @pick is none
-    :answering => if @pick is some(pick) { pick < @farm.hidden.size }
+    :aiming => @pick is none
+    :picking => @arrow is not none and if @pick is some(pick) { pick < @farm.hidden.size }
     :revealed(guess) => @arrow == guess.bearing and @pick == guess.pick
   }
   // These cover any method that's added later, too.
@@ -44,10 +47,11 @@ pub type Round {
   claim every method {
     if (old self).shows_hidden() { @shows_hidden() and @arrow == old @arrow }
   }
+  claim every method except [lock_arrow] { @shows_hidden() == (old self).shows_hidden() }
   // Only the player changes an answer that's half made, so watching again never loses it.
   claim every method except [aim, choose] { @arrow == old @arrow and @pick == old @pick }
   claim every method {
-    if old @phase == :answering { @phase is :answering | :revealed(_) }
+    if old @phase == :aiming { @phase is :aiming | :picking }
   }
 
 pub fn Round.new(take farm: Farm) -> Round {
@@ -60,13 +64,30 @@ pub fn Round.new(take farm: Farm) -> Round {
 
 // Goes back to the question, with the answer as the player left it.
 pub fn Round.resume(take farm: Farm, draft: Draft) -> Round {
-  claim result.phase == :answering and result.farm == farm and result.arrow == draft.arrow
-  claim result.pick
-    == if draft.pick is some(pick) and pick < farm.hidden.size { draft.pick } else { none }
+  spec has_lock = draft.is_locked and draft.arrow is not none
+  spec has_pick = has_lock and draft.pick is some(pick) and pick < old farm.hidden.size
+  claim result.farm == farm and result.arrow == draft.arrow
+  claim result.phase == if has_lock { :picking } else { :aiming }
+  claim result.pick == if has_pick { draft.pick } else { none }
 
-  var round = Round { clock: farm.pause, farm, phase: :answering, arrow: draft.arrow }
+  var round = Round { clock: farm.pause, farm, phase: :aiming, arrow: draft.arrow }
+  if draft.is_locked { round.lock_arrow() }
   if draft.pick is some(pick) { round.choose(pick) }
   round
+}
+
+pub fn Round.draft(self) -> Draft? {
+  if @phase is not :aiming | :picking { return none }
+  Draft { arrow: @arrow, pick: @pick, is_locked: @phase == :picking }
+}
+
+// Coming back to a round finds it at the same step, with the same arrow and the same pick.
+pub proof fn draft_brings_back_the_answer(round: Round) {
+  claim (round.draft() is not none) == (round.phase is :aiming | :picking)
+  claim if round.draft() is some(draft) {
+    back = Round.resume(round.farm, draft)
+    back.phase == round.phase and back.arrow == round.arrow and back.pick == round.pick
+  }
 }
 
 pub fn Round.replay(take farm: Farm, guess: Guess) -> Round {
@@ -85,7 +106,7 @@ pub fn Round.replay(take farm: Farm, guess: Guess) -> Round {
 
 pub fn Round.is_revealed(self) -> Bool { @phase is :revealed(_) }
 
-pub fn Round.shows_hidden(self) -> Bool { @phase is :answering | :revealed(_) }
+pub fn Round.shows_hidden(self) -> Bool { @phase is :picking | :revealed(_) }
 
 pub fn Round.is_turning(self, turbine: Turbine) -> Bool {
   claim result == (@clock >= @farm.front.reaches(turbine.spot) + turbine.weight.delay)
@@ -147,14 +168,14 @@ pub fn Round.stop(edit self) { @is_playing = false }
 pub fn Round.advance(edit self, elapsed: Int) {
   // The player is asked for an answer just when the clock gets to the pause.
   claim if old (@phase == :watching and @is_playing) {
-    (@phase == :answering) == (old @clock + elapsed >= @farm.pause)
+    (@phase == :aiming) == (old @clock + elapsed >= @farm.pause)
   }
 
   if @is_playing { @move_clock(@clock + elapsed) }
 }
 
 pub fn Round.seek(edit self, time: Int) {
-  claim if old @phase == :watching { (@phase == :answering) == (time >= @farm.pause) }
+  claim if old @phase == :watching { (@phase == :aiming) == (time >= @farm.pause) }
 
   if @phase == :still { return }
   @is_playing = false
@@ -166,39 +187,48 @@ fn Round.move_clock(edit self, time: Int) {
   @clock = min(max(time, @opening()), closing)
   if @clock < closing { return }
   @is_playing = false
-  if @phase == :watching { @phase = :answering }
+  if @phase == :watching { @phase = :aiming }
 }
 
 pub fn Round.aim(edit self, bearing: Bearing?) {
   claim identical(
     self,
-    if old @phase == :answering { Round { ..old self, arrow: bearing } } else { old self },
+    if old @phase == :aiming { Round { ..old self, arrow: bearing } } else { old self },
   )
 
-  if @phase == :answering { @arrow = bearing }
+  if @phase == :aiming { @arrow = bearing }
+}
+
+pub fn Round.lock_arrow(edit self) {
+  claim if old (@phase == :aiming and @arrow is not none) {
+    identical(self, Round { ..old self, phase: :picking })
+  } else {
+    identical(self, old self)
+  }
+
+  if @phase == :aiming and @arrow is not none { @phase = :picking }
 }
 
 pub fn Round.choose(edit self, pick: Pick) {
-  claim if old @phase == :answering and pick < @farm.hidden.size {
+  claim if old @phase == :picking and pick < @farm.hidden.size {
     identical(self, Round { ..old self, pick })
   } else {
     identical(self, old self)
   }
 
-  if @phase == :answering and pick < @farm.hidden.size { @pick = pick }
+  if @phase == :picking and pick < @farm.hidden.size { @pick = pick }
 }
 
-// Locks in the answer and starts the replay, if both halves of it have been given.
+// Hands in the answer and starts the replay, if both halves of it have been given.
 pub fn Round.reveal_front(edit self) -> Guess? {
-  claim (result is not none)
-    == old (@phase == :answering and @arrow is not none and @pick is not none)
+  claim (result is not none) == old (@phase == :picking and @pick is not none)
   claim if result is some(guess) {
     @phase == :revealed(guess) and guess.bearing == old @arrow and guess.pick == old @pick
   }
 
   claim if result is none { identical(self, old self) }
 
-  if @phase != :answering { return none }
+  if @phase != :picking { return none }
   guess = Guess { bearing: try @arrow, pick: try @pick }
   self = Round.replay(@farm, guess)
   guess

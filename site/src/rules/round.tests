@@ -20,7 +20,7 @@ test "turbines start in order, and the clock stops before the fog's do" {
   expect round.phase == :watching
   expect turning(round) == [true, false, true, false, false, false, false]
   round.advance(60 * second)
-  expect round.phase == :answering and not round.is_playing
+  expect round.phase == :aiming and not round.is_playing
   expect turning(round) == [true, true, true, true, false, false, false]
 }
 
@@ -29,12 +29,17 @@ test "watching again keeps a half-made answer" {
   round.aim(200)
   round.play()
   expect round.clock == -500_000 and round.is_playing
-  expect round.phase == :answering and round.arrow == 200
+  expect round.phase == :aiming and round.arrow == 200
 }
 
-test "an answer needs both an arrow and a turbine that exists" {
+test "an answer needs a locked arrow, and then a turbine that exists" {
   var round = watched()
+  round.lock_arrow()
   round.aim(260)
+  round.choose(2)
+  expect round.phase == :aiming and round.pick is none and round.reveal_front() is none
+  round.lock_arrow()
+  round.aim(10)
   round.choose(3)
   expect round.reveal_front() is none
   round.choose(2)
@@ -44,7 +49,15 @@ test "an answer needs both an arrow and a turbine that exists" {
   expect round.clock == 9_500_000 and not turning(round).has(false)
 }
 
-type Step = play | stop | advance(u32) | seek(i32) | aim(Bearing) | choose(Pick) | reveal_front
+type Step =
+  | play
+  | stop
+  | advance(u32)
+  | seek(i32)
+  | aim(Bearing)
+  | lock_arrow
+  | choose(Pick)
+  | reveal_front
 
 test "nothing changes an answer once it's in" (steps: List<Step>) {
   guess = Guess { bearing: 10, pick: 1 }
@@ -56,6 +69,7 @@ test "nothing changes an answer once it's in" (steps: List<Step>) {
       :advance(elapsed) => round.advance(elapsed)
       :seek(time) => round.seek(time)
       :aim(bearing) => round.aim(bearing)
+      :lock_arrow => round.lock_arrow()
       :choose(pick) => round.choose(pick)
       :reveal_front => expect round.reveal_front() is none
     }

@@ -4,7 +4,7 @@ import ../game
 pub view Caption() {
   match game.phase {
     :still | :watching => {}
-    :answering => <Prompt/>
+    :aiming | :picking => <Prompt/>
     :revealed(_) => <Key/>
   }
 }
@@ -13,6 +13,8 @@ view Prompt() {
   <p class="caption">
     if game.round.arrow is none {
       "Drag an arrow the way the wind went"
+    } else if game.phase == :aiming {
+      "Lock in the arrow to see into the fog"
     } else if game.round.pick is none {
       "Now tap the turbine in the fog that wakes next"
     } else {

@@ -1,5 +1,5 @@
 import test_tabs { BrowserTab, css }
-import ../playing { answer_and_skip_replay, open_question }
+import ../playing { answer_and_skip_replay, lock, open_question }
 import ../rules/hillsides { Hillside }
 import ../rules/planting
 import ../rules/turbine { Turbine }
@@ -13,6 +13,7 @@ test "close neighbors' labels don't cover each other" {
   (number, hillside, width) =
     each((602, Hillside.iron, 390), (3558, Hillside.pastures, 390), (6132, Hillside.iron, 1280))
   tab = open_question(number, hillside)
+  lock(tab, 0)
   tab.resize(width, 800)
   tags = tab.bounding_boxes(css("#farm :is(.time, .delay) rect"))
   for i, tag in tags { expect not tags[..i].any(other => other.overlaps(tag)) }

@@ -1,5 +1,5 @@
 import test_tabs { BrowserTab, css }
-import ../playing { answer, open_walk, skip_gust }
+import ../playing { lock, open_walk, pick_and_reveal, skip_gust }
 import ../rules/hillsides { Hillside }
 import ../rules/turbine { Weight }
 
@@ -35,6 +35,7 @@ test "every rotor is drawn the same way, whatever the wind" {
     tab.visit("/?walk={number}")
     still = blade_shapes(tab, "#farm")
     skip_gust(tab)
+    lock(tab, 0)
     (turning, hidden) = (blade_shapes(tab, "#farm .turning"), blade_shapes(tab, ".fogbound"))
     expect (still.size, turning.size, hidden.size) == (8, 8, 3)
     for shape in still + turning + hidden { expect are_alike(shape, usual) }
@@ -52,7 +53,9 @@ test "rotors of each size are alike on every hillside, before, during and after 
     expect_usual_rotors(tab, edit usual)
     skip_gust(tab)
     expect_usual_rotors(tab, edit usual)
-    answer(tab, 0, "A")
+    lock(tab, 0)
+    expect_usual_rotors(tab, edit usual)
+    pick_and_reveal(tab, "A")
     tab.type("Time", tab.attribute("Time", "max") else panic("the clock has no end"))
     expect_usual_rotors(tab, edit usual)
   }

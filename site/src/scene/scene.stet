@@ -25,7 +25,7 @@ pub view Scene() {
     </svg>
     <svg
       id="farm"
-      class.drawable={game.phase == :answering}
+      class.drawable={game.is_answering}
       viewBox={frame.view_box}
       role="img"
       aria-label="The hillside"

@@ -1,5 +1,5 @@
 import test_tabs { BrowserTab, css }
-import ../playing { answer, open_walk, play_hillsides, skip_gust, turning_count }
+import ../playing { lock, open_walk, pick_and_reveal, play_hillsides, skip_gust, turning_count }
 
 with test_tabs
 
@@ -10,6 +10,7 @@ fn on_old_iron() -> BrowserTab {
   play_hillsides(tab, 0, 0)
   tab.click("Next hillside")
   skip_gust(tab)
+  lock(tab, 14)
   tab
 }
 
@@ -26,7 +27,7 @@ test "a heavy rotor stands still for its delay after the wind has reached it" {
 test "the fog lifts from a turbine as the front reaches it, but only in the replay" {
   tab = on_old_iron()
   expect tab.count(css(".fogbound")) == 3
-  answer(tab, 14, "C")
+  pick_and_reveal(tab, "C")
   tab.type("Time", "38")
   expect tab.count(css(".fogbound")) == 3
   tab.type("Time", "40")
@@ -48,7 +49,7 @@ test "each letter stands on its own turbine, and a heavier turbine is drawn larg
 
 test "the hidden starts are marked along the slider in the order that they happen" {
   tab = on_old_iron()
-  answer(tab, 14, "C")
+  pick_and_reveal(tab, "C")
   lefts = ["C", "B", "A"].map(letter => tab.bounding_box(css(".lettered", text: letter)).x)
   expect lefts[0] < lefts[1] < lefts[2]
 }

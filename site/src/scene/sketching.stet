@@ -27,7 +27,7 @@ pub fn touch(pick: Pick) { @under_pointer = pick }
 
 pub fn press(event: PointerEvent) {
   touched = @under_pointer.take()
-  if game.phase != :answering or event.button != 0 { return }
+  if not game.is_answering or event.button != 0 { return }
 
   // A second finger is ignored, but the same pointer can't be down twice, so its release was lost.
   if @gesture is some(gesture) and gesture.stroke.pointer != event.id { return }

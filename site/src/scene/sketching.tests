@@ -1,5 +1,5 @@
 import test_tabs { BoundingBox, BrowserTab, css, open_blank_tab }
-import ../playing { answer, drag_on_hill, open_question, open_walk, point_to, watch }
+import ../playing { answer, drag_on_hill, lock, open_question, open_walk, point_to, watch }
 import ../rules/farm { Farm }
 import ../rules/hillsides { Hillside }
 import ../rules/planting
@@ -35,13 +35,16 @@ test "nothing can be drawn or picked before the gust has been watched" {
   drag_on_hill(tab, (912, 650), (912, 650))
   expect tab.count(css(".hidden-label")) == 0
   watch(tab)
-  expect reading(tab) == "No arrow yet" and picked(tab) == []
+  expect reading(tab) == "No arrow yet"
+  lock(tab, 0)
+  expect picked(tab) == []
   expect tab.texts(css(".hidden-label .letter")) == ["A", "B", "C"]
 }
 
 test "a tap picks a hidden turbine, and leaves the arrow as it was" {
   tab = ready_to_answer()
   drag_on_hill(tab, (200, 400), (600, 400))
+  tab.click("Lock in the arrow")
   drag_on_hill(tab, (912, 650), (920, 655))
   expect picked(tab) == ["B"] and tab.attribute("Turbine B", "aria-pressed") == "true"
   drag_on_hill(tab, (300, 100), (300, 100))
@@ -56,6 +59,7 @@ test "a tap on a turbine's top blade picks that turbine" {
   set_time_limit(120s)
   (number, blade, letter) = each((8, (148, 299), "B"), (1, (255, 492), "C"))
   tab = open_question(number, :iron)
+  lock(tab, 0)
   drag_on_hill(tab, blade, blade)
   expect picked(tab) == [letter]
 }
@@ -73,6 +77,7 @@ test "a tap on any part of a hidden turbine that shows picks that turbine" {
     List.filled_by(80, i => i + 1).filter(it => has_stacked_pair(planting.plant(it, hillside)))
   number = numbers[each(0..2)]
   tab = open_question(number, hillside)
+  lock(tab, 0)
   tab.resize(each(1280, 390), 800)
   picture = tab.bounding_box(css(".scene"))
   for i, turbine in planting.plant(number, hillside).hidden {
@@ -93,6 +98,7 @@ test "a tap on any part of a hidden turbine that shows picks that turbine" {
 
 test "a drag that ends on a hidden turbine doesn't pick it" {
   tab = ready_to_answer()
+  lock(tab, 270)
   drag_on_hill(tab, (512, 650), (912, 650))
   expect picked(tab) == [] and reading(tab) == "From the west, 270°"
 }

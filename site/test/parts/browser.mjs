@@ -44,7 +44,7 @@ function connect(chromium) {
   return { send, heard };
 }
 
-const everyStage = ["still", "watching", "answering", "revealed"];
+const everyStage = ["still", "watching", "aiming", "picking", "revealed"];
 
 // This runs in the page. It returns what `look` finds at these stages of each hillside.
 async function playWalk(look, stages) {
@@ -75,9 +75,11 @@ async function playWalk(look, stages) {
     record("watching");
     await slide("Time", 1);
     await slide("Wind from", 0.5);
+    record("aiming");
+    await click("button", "Lock in the arrow");
     await click("[aria-label='Turbine A']");
     await find(".picked");
-    record("answering");
+    record("picking");
     await click("button", "Reveal the front");
     await find(".paint");
     await slide("Time", 1);
