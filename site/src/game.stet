@@ -40,6 +40,12 @@ tested claim match @round.phase {
   else => @walk.ahead() == @hillside
 }
 
+// The hidden turbines show just if the logbook has a lock, and with the arrow that it has.
+tested claim match @logbook.value.locked_arrow(@number, @hillside) {
+  some(bearing) => @round.shows_hidden() and @round.arrow == bearing
+  none => not @round.shows_hidden()
+}
+
 // Only the claim reads this, which would otherwise plant the farm again on every frame of a test.
 live planted = planting.plant(@walk.number, @hillside)
 
@@ -122,6 +128,9 @@ fn keep_draft() {
   draft = @round.draft() else return
   (walked, asked) = (@number, @hillside)
   @logbook.change(it => it.keep_draft(walked, asked, draft))
+
+  // Saving may find a newer logbook and resume from it, before that has taken or refused the draft.
+  if @round.draft() != draft { resume() }
 }
 
 pub fn reveal_front() {

@@ -82,8 +82,9 @@ test "no way of moving between walks loses or changes an answer" {
       (saves, given_then) = history[rng.below(history.size)]
       guess.bearing = answer_on_cached_page(tab, saves, rng.below(360), words.letter(guess.pick))
 
-      // That page may have been on a hillside that has since been answered.
-      if (given_then.get(number) else []) == guesses { guesses.push(guess) }
+      // That page may have been on a hillside that has since been answered, or locked.
+      is_open = locked is none or locked == guess.bearing
+      if is_open and (given_then.get(number) else []) == guesses { guesses.push(guess) }
     } else {
       reach_question(tab)
       if locked is none { lock(tab, guess.bearing) }

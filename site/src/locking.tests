@@ -1,9 +1,9 @@
 // An answer comes in two steps. The arrow is locked before anything of the hidden turbines shows.
 import random { Rng }
-import test_tabs { BrowserTab, css }
+import test_tabs { BrowserTab, css, wait }
 import ./playing {
-  drag_on_hill, lock, locked_arrow, open_question, open_walk, pick_and_reveal, point_to,
-  reach_question, watch,
+  drag_on_hill, lock, locked_arrow, open_question, open_walk, pick_and_reveal, play_hillsides,
+  point_to, reach_question, saves_of, turning_count, wake_cached_page, watch,
 }
 
 with test_tabs
@@ -56,6 +56,80 @@ test "an arrow that's locked 4° out earns 98 with the right pick, and the next 
   }
 
   expect tab.texts(css(".progress li")) == ["98", "98", "98", "98", "98"]
+}
+
+fn expect_locked(tab: BrowserTab, bearing: Int, pick: List<Text>) {
+  expect locked_arrow(tab) == bearing and tab.is_disabled("Wind from") and picked(tab) == pick
+}
+
+test "the lock and the pick outlast watching again, a reload, a link and Back" {
+  tab = open_question(7, :meadow)
+  lock(tab, 120)
+  tab.click("Turbine B")
+  tab.click("Watch again")
+  expect turning_count(tab) == 0
+  expect_locked(tab, 120, ["B"])
+  wait(10s)
+  expect turning_count(tab) == 8
+  expect_locked(tab, 120, ["B"])
+  tab.reload()
+  expect_locked(tab, 120, ["B"])
+  tab.visit("/?walk=8")
+  expect tab.is_visible("Let the wind come") and tab.count(css(".sketch, .looming")) == 0
+  tab.back()
+  expect_locked(tab, 120, ["B"])
+}
+
+// How far the earlier page had got with an arrow from 200° before it was woken.
+type Attempt = turn | lock | pick | reveal_front
+
+test "a page that was left before the lock can't lock another arrow" {
+  tab = open_question(7, :meadow)
+  tab.type("Wind from", "120")
+  tab.reload()
+  expect tab.value("Wind from") == "120" and tab.is_enabled("Wind from") and not shows_a_letter(tab)
+  earlier = saves_of(tab)
+  lock(tab, 130)
+  tab.click("Turbine B")
+
+  attempts = Attempt.all[..=Int(each(Attempt.all))]
+  wake_cached_page(tab, earlier, () => {
+    for attempt in attempts[..attempts.size - 1] { try_for_200(tab, attempt) }
+  })
+
+  try_for_200(tab, attempts[attempts.size - 1])
+  expect_locked(tab, 130, ["B"])
+  tab.click("Reveal the front")
+  expect tab.is_visible("You drew 130°, which is 122° off")
+}
+
+fn try_for_200(tab: BrowserTab, attempt: Attempt) {
+  match attempt {
+    :turn => tab.type("Wind from", "200")
+    :lock => tab.click("Lock in the arrow")
+    :pick => tab.click("Turbine A")
+    :reveal_front => tab.click("Reveal the front")
+  }
+}
+
+test "an arrow can be locked on a cached page, though another walk has been played since" {
+  tab = open_question(7, :meadow)
+  tab.type("Wind from", "120")
+  earlier = saves_of(tab)
+  tab.visit("/?walk=8")
+  play_hillsides(tab, 0, 0)
+  tab.back()
+  wake_cached_page(tab, earlier, () => tab.type("Wind from", "130"))
+  tab.click("Lock in the arrow")
+  expect_locked(tab, 130, [])
+}
+
+test "an arrow stays locked when nothing can be saved" {
+  tab = open_question(7, :meadow)
+  tab.set_storage_full(true)
+  lock(tab, 120)
+  tab.click("Turbine B")
+  expect_locked(tab, 120, ["B"])
 }
 
 type Move = slide | turn | drag | drop_drag | pick | watch_again | go_on | reload | glance_at_link

@@ -65,26 +65,33 @@ pub fn saves_of(tab: BrowserTab) -> Saves {
   Map.of(tab.stored_keys(:tab), key => (key, tab.stored(:tab, key)))
 }
 
-// Back can wake a page from the browser's cache, as it was when `earlier` was saved. This hands in
-// an answer on such a page, before it has heard of anything that's been saved since. It returns the
-// arrow that was handed in, which is `bearing` unless the page had another locked.
-pub fn answer_on_cached_page(
-  tab: BrowserTab,
-  earlier: Saves,
-  bearing: Int,
-  letter: Str,
-) -> ignorable Int {
+// Back can wake a page from the browser's cache, as it was when `earlier` was saved and it had been
+// through `steps`. This leaves the tab on such a page, which hasn't heard of anything saved since.
+pub fn wake_cached_page(tab: BrowserTab, earlier: Saves, steps: fn()) {
   latest = saves_of(tab)
   for key, _ in latest {
     tab.store(:tab, key, earlier.get(key) else none, is_heard: false)
   }
 
   tab.reload()
-  reach_question(tab)
-  if locked_arrow(tab) is none { lock(tab, bearing) }
-  arrow = locked_arrow(tab) else panic("the arrow wasn't locked")
-  tab.click("Turbine {letter}")
+  steps()
   for key, text in latest { tab.store(:tab, key, text, is_heard: false) }
+}
+
+// Returns the arrow that was handed in, which is `bearing` unless that page had another locked.
+pub fn answer_on_cached_page(
+  tab: BrowserTab,
+  earlier: Saves,
+  bearing: Int,
+  letter: Str,
+) -> ignorable Int {
+  wake_cached_page(tab, earlier, () => {
+    reach_question(tab)
+    if locked_arrow(tab) is none { lock(tab, bearing) }
+    tab.click("Turbine {letter}")
+  })
+
+  arrow = locked_arrow(tab) else panic("the arrow wasn't locked")
   tab.click("Reveal the front")
   arrow
 }

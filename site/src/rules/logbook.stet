@@ -1,5 +1,6 @@
 // Every walk that a tab has played, so that following a link to one costs nothing of another.
 import json { Json }
+import ./compass { Bearing }
 import ./hillsides { Hillside }
 import ./planting { WalkNumber }
 import ./round { Draft, Round }
@@ -20,6 +21,16 @@ pub type Logbook {
       every i, guess in (old self).walk(number).guesses { @walk(number).guesses.get(i) == guess }
     }
   }
+  // Nor does any turn or unlock an arrow that has been locked, even as its answer is recorded.
+  claim every method {
+    every number: WalkNumber {
+      every hillside: Hillside {
+        if (old self).locked_arrow(number, hillside) is some(bearing) {
+          @locked_arrow(number, hillside) == bearing
+        }
+      }
+    }
+  }
   claim every method except [keep_draft, record] { @drafts == old @drafts }
 
 pub Logbook is Json
@@ -38,6 +49,14 @@ pub fn Logbook.walk(self, number: WalkNumber) -> Walk {
   @walks.get(number) else Walk(number)
 }
 
+// The arrow that has been locked on a hillside, whether or not its answer is in.
+pub fn Logbook.locked_arrow(self, number: WalkNumber, hillside: Hillside) -> Bearing? {
+  walk = @walk(number)
+  if walk.guesses.get(Int(hillside)) is some(guess) { return guess.bearing }
+  draft = try @drafts.get(number)
+  if walk.ahead() == hillside and draft.is_locked { draft.arrow } else { none }
+}
+
 pub fn Logbook.unplayed(self) -> List<WalkNumber> {
   claim every number in result { @walk(number).guesses.is_empty() }
 
@@ -52,29 +71,35 @@ pub fn Logbook.open(edit self, number: WalkNumber) {
   @latest = number
 }
 
-// An answer goes to its own walk alone, and only if that hillside is still waiting for one.
+// An answer goes to its own walk alone, and only if that hillside is still waiting for one and has
+// no other arrow locked.
 pub fn Logbook.record(edit self, number: WalkNumber, hillside: Hillside, guess: Guess) {
   spec before = (old self).walk(number).guesses
-  claim @walk(number).guesses
-    == if Int(hillside) == before.size { before + [guess] } else { before }
+  spec locked = (old self).locked_arrow(number, hillside)
+  spec is_taken = Int(hillside) == before.size and (locked is none or locked == guess.bearing)
+  claim @walk(number).guesses == if is_taken { before + [guess] } else { before }
   claim every other: WalkNumber { other == number or @walk(other) == (old self).walk(other) }
 
   // A draft goes when its hillside is answered, and so never turns up on the next.
   claim every other: WalkNumber {
-    is_answered = other == number and Int(hillside) == before.size
-    if is_answered {
+    if other == number and is_taken {
       not @drafts.has(other)
     } else {
       @drafts.get(other) == (old @drafts).get(other)
     }
   }
 
+  if @locked_arrow(number, hillside) is some(bearing) and bearing != guess.bearing { return }
   if @walk(number).ahead() == hillside { _ = @drafts.swap_remove(number) }
   @walks.get_or_insert(number, Walk(number)).record(hillside, guess)
 }
 
+// Back can wake a page that was left before the lock. So once there is one, all that's taken is a
+// pick for the same arrow.
 pub fn Logbook.keep_draft(edit self, number: WalkNumber, hillside: Hillside, draft: Draft) {
-  claim if (old self).walk(number).ahead() == hillside {
+  spec locked = (old self).locked_arrow(number, hillside)
+  spec is_new_pick = draft.is_locked and draft.arrow == locked and draft.pick is not none
+  claim if (old self).walk(number).ahead() == hillside and (locked is none or is_new_pick) {
     @drafts.get(number) == draft
   } else {
     identical(self, old self)
@@ -86,6 +111,10 @@ pub fn Logbook.keep_draft(edit self, number: WalkNumber, hillside: Hillside, dra
 
   claim @walks == old @walks
 
+  if @locked_arrow(number, hillside) is some(bearing) {
+    if not draft.is_locked or draft.arrow != bearing or draft.pick is none { return }
+  }
+
   if @walk(number).ahead() == hillside { @drafts[number] = draft }
 }
 
@@ -96,6 +125,9 @@ pub fn Logbook.round_on(self, number: WalkNumber, hillside: Hillside) -> Round {
   } else {
     not result.is_revealed()
   }
+
+  claim result.shows_hidden() == (@locked_arrow(number, hillside) is not none)
+  claim if result.shows_hidden() { result.arrow == @locked_arrow(number, hillside) }
 
   walk = @walk(number)
   if walk.ahead() == hillside and @drafts.get(number) is some(draft) {

@@ -22,3 +22,21 @@ test "a draft is kept only for the hillside that's being asked about, and until 
   logbook.record(7, :meadow, guess)
   expect logbook.round_on(7, :iron).phase == :still
 }
+
+test "once an arrow is locked, only its pick can change" {
+  var logbook = Logbook(none)
+  logbook.keep_draft(7, :meadow, Draft { arrow: 252, pick: none, is_locked: true })
+  logbook.keep_draft(7, :meadow, Draft { arrow: 252, pick: 2, is_locked: true })
+  stale = Draft {
+    arrow: each(none, some(200), some(252)),
+    pick: none,
+    is_locked: each(true, false),
+  }
+
+  logbook.keep_draft(7, :meadow, stale)
+  logbook.keep_draft(7, :meadow, Draft { arrow: 200, pick: 0, is_locked: true })
+  logbook.record(7, :meadow, Guess { bearing: 200, pick: 1 })
+  expect logbook.round_on(7, :meadow).draft() == Draft { arrow: 252, pick: 2, is_locked: true }
+  logbook.record(7, :meadow, guess)
+  expect logbook.walk(7).guesses == [guess] and logbook.locked_arrow(7, :iron) is none
+}
