@@ -43,6 +43,7 @@ view Direction() {
   <div class="step" class.done={@arrow is not none}>
     if @is_locked {
       <h3>"Your arrow is locked"</h3>
+      <p>"Drag across the hill to slide its edge over the turbines in the fog."</p>
     } else {
       <h3>"Draw the wind"</h3>
       <p>"Drag across the hill the way the gust went. The dashed line is its edge."</p>

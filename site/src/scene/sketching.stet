@@ -35,11 +35,16 @@ pub fn press(event: PointerEvent) {
   @gesture = Gesture { stroke, old_arrow: game.round.arrow, old_placement: @placement }
 }
 
+// A drag draws the arrow. Once that's locked, it slides the edge without turning it.
 pub fn drag(event: PointerEvent) {
   if edit @gesture is some(held) and held.stroke.pointer == event.id {
-    bearing = held.stroke.extend(point_of(event)) else return
-    @placement = Placement { head: held.stroke.to, length: held.stroke.length() }
-    game.aim(bearing)
+    drawn = held.stroke.extend(point_of(event))
+    if game.phase == :picking {
+      if held.stroke.is_drag { @placement.head = held.stroke.to }
+    } else if drawn is some(bearing) {
+      @placement = Placement { head: held.stroke.to, length: held.stroke.length() }
+      game.aim(bearing)
+    }
   }
 }
 
@@ -66,10 +71,15 @@ pub fn lay_on(spot: Spot?) {
   @placement.head = spot.map(it => point_at(it)) else middle.head
 }
 
-// A stroke and its place belong to one answer.
-task forget {
+// A stroke belongs to one step of an answer, and the arrow's place to the whole of it.
+task forget_stroke {
   restart on game.phase
 
   @gesture = none
+}
+
+task forget_place {
+  restart on game.is_answering, game.farm
+
   @placement = middle
 }

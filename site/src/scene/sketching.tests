@@ -166,3 +166,51 @@ test "where an arrow was drawn is forgotten on the next hillside" {
   tab.type("Wind from", "90")
   expect tab.attribute(css(".sketch"), "transform") == "translate(550 380) rotate(90)"
 }
+
+fn sketch(tab: BrowserTab) -> Text? { tab.attribute(css(".sketch"), "transform") }
+
+test "a locked arrow's edge slides with a drag or the list, and doesn't turn" {
+  tab = ready_to_answer()
+  lock(tab, 120)
+  point_to(tab, 300, 400)
+  tab.pointer_down()
+  for x in [500, 310, 800] {
+    point_to(tab, x, 400)
+    expect sketch(tab) == "translate({x} 400) rotate(120)"
+  }
+
+  tab.pointer_up()
+  expect tab.attribute(css(".sketch .arrow"), "transform") == "translate(0 -220)"
+  for control in ["Wind from", "Turn clockwise", "Turn anticlockwise"] {
+    expect tab.is_disabled(control)
+  }
+
+  tab.type("Lay the edge on turbine", "B")
+  expect sketch(tab) == "translate(912 682) rotate(120)"
+  expect reading(tab) == "From the south-east, 120°" and picked(tab) == []
+}
+
+test "locking leaves the edge where it lay, and Escape puts it back there" {
+  tab = ready_to_answer()
+  drag_on_hill(tab, (700, 100), (700, 500))
+  tab.click("Lock in the arrow")
+  expect sketch(tab) == "translate(700 500) rotate(0)"
+  point_to(tab, 300, 400)
+  tab.pointer_down()
+  point_to(tab, 500, 400)
+  tab.press("escape")
+  tab.pointer_up()
+  expect sketch(tab) == "translate(700 500) rotate(0)"
+}
+
+test "a drag that's under way as the arrow is locked can't turn it or take it back" {
+  tab = ready_to_answer()
+  point_to(tab, 200, 400)
+  tab.pointer_down()
+  point_to(tab, 600, 400)
+  tab.press_in("Lock in the arrow", "enter")
+  point_to(tab, 600, 100)
+  if each(true, false) { tab.press("escape") }
+  tab.pointer_up()
+  expect sketch(tab) == "translate(600 400) rotate(270)" and reading(tab) == "From the west, 270°"
+}

@@ -1,4 +1,5 @@
-// What a press of the pointer on the hillside means: a drag draws an arrow, and a tap picks.
+// What a press of the pointer on the hillside means: a drag draws or slides the arrow, and a tap
+// picks.
 import ../rules/compass { Bearing }
 import ../rules/score { Pick }
 import ../rules/turbine { Turbine }
