@@ -4,8 +4,10 @@ A puzzle in a web page. An unseen edge of wind crosses a hillside, and its turbi
 another. Work out where it came from.
 
 1. **Watch** the starts. You can pause, drag the clock, and watch again.
-2. **Draw** an arrow the way the wind went. A dashed line shows the edge that it implies.
-3. **Predict** which of the turbines in the fog wakes next.
+2. **Draw** an arrow the way the wind went. A dashed line shows the edge that it implies. Then lock
+   it in, which is final.
+3. **Predict** which of the turbines in the fog wakes next. They appear with the lock, and you can
+   still slide the edge across them.
 
 The replay then paints the front across the grass, and sets your arrow beside the true wind and the
 one that the farm's shape suggested. A walk is five hillsides, worth 100 points each. There are
@@ -62,13 +64,22 @@ wind to within 3°, and the right hidden turbine, is tested on every farm of eve
 **Exactly one hidden turbine wakes first.** It's proved that one leads the others by at least 0.3
 seconds, that it starts after all those in view, and that it's the only pick that scores.
 
+**The hidden turbines show only once the arrow is locked, and that arrow is the one that's scored.**
+It's proved that only locking an arrow makes a round count its hidden turbines as shown, that none
+can be picked before that, and that nothing which is done to the round turns the arrow afterward.
+It's also proved that nothing which is done to the tab's logbook turns or unlocks a locked arrow, or
+records an answer with another, and that a round which is opened from the logbook has its lock. That
+the round on show has the logbook's lock is checked after every event in the page tests, which try
+reloads, links and a page that Back wakes. That the page draws and lists no hidden turbine before
+the lock is only tested.
+
 **No hidden turbine turns until the answer is in.** It's proved that none counts as turning in a
 round that isn't revealed, and that only handing in an arrow and a pick reveals one. Playing,
 seeking, aiming and choosing can't, and nothing that's done to a round changes its farm or a
 revealed answer. game.stet can replace the whole round, which those proofs don't cover. That the
 round on show is this hillside's, and is revealed just if the walk has its answer, is checked after
 every event in the page tests. A script checks, on eight walks, that the markup of the first screen,
-of the gust and of the question depends on nothing in the farm but the turbines and the starts in
+of the gust and of both steps depends on nothing in the farm but the turbines and the starts in
 view. The page plants its own farms, so none of this hides anything from someone who reads its code.
 
 **No rotor's heading reveals the wind.** A turbine has no heading, and the view that draws one is
@@ -85,8 +96,8 @@ never scores less. Turning a front into degrees and adding up the total are only
 turn and on its own walk, that nothing which is done to the tab's logbook changes or drops an
 answer, and that a saved logbook reads back the same. game.stet could replace the whole logbook,
 which those proofs don't cover. That links, reloads and Back keep every answer is tested, and so is
-keeping an arrow and a pick that haven't been handed in. If the browser saves nothing, the game goes
-on, but a reload starts the walk again.
+keeping an arrow, a lock and a pick that haven't been handed in. If the browser saves nothing, the
+game goes on, but a reload starts the walk again, lock and all.
 
 **A link always gives the same walk.** This isn't proved. A test compares every farm of every walk
 with a fingerprint, both natively and as the page's JavaScript, and page tests follow a few links.
@@ -100,7 +111,7 @@ stand.
 
 - "The edge's direction" is the way that it travels. A wind is named for where it comes from.
 - The clock stops just after the last start in view, so the hidden turbines are all downwind of the
-  farm's middle. A slow one may be upwind of a lighter turbine in view. They appear only then.
+  farm's middle. A slow one may be upwind of a lighter turbine in view.
 - **The shape's pull** is the angle from the true wind to an arrow from the early turbines to the
   late ones, each weighted by how early or late the front reached it. Doing the same with the starts
   gives the delays' further pull. The last three hillsides pull at least 18°, in the whole degrees

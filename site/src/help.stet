@@ -33,6 +33,10 @@ pub view Help(on.close) {
         "take off the delays, and find two turbines that the wind reached at about the same time. The edge runs through both, and the wind blows square to it."
       </p>
       <p>
+        <b>"Answer in two steps. "</b>
+        "First draw the arrow and lock it in, which is final. Then the turbines in the fog appear. Slide the edge across them, mind their delays, and pick one by a tap or by its letter. You can change the pick until you reveal the front."
+      </p>
+      <p>
         "An arrow within {score.free_degrees}° earns {score.arrow_points} points, and each further degree costs {score.points_per_degree}. Naming the turbine in the fog that wakes first earns {score.pick_points}."
       </p>
       <p>

@@ -17,6 +17,17 @@ test "the help pauses the gust, and gives the scoring" {
   expect tab.count(role(:dialog)) == 0 and turning_count(tab) == 2
 }
 
+test "the help explains both steps, and lists the letters only once the arrow is locked" {
+  tab = open_question(7, :meadow)
+  tab.click("How to play")
+  expect tab.has_text(role(:dialog), "First draw the arrow and lock it in, which is final.")
+  expect not tab.has_text(role(:dialog), "Pick turbine")
+  tab.click("Back to the hill")
+  lock(tab, 120)
+  tab.click("How to play")
+  expect tab.has_text(role(:dialog), "Pick turbine C")
+}
+
 test "a hillside can be played with the keys alone, as the caption prompts" {
   tab = open_walk(7)
   tab.press("b")
@@ -24,9 +35,9 @@ test "a hillside can be played with the keys alone, as the caption prompts" {
   wait(8s)
   expect tab.texts(css(".caption")) == ["Drag an arrow the way the wind went"]
   tab.press_in("Turn clockwise", "enter")
-  expect tab.texts(css(".caption")) == ["Lock in the arrow to see into the fog"]
+  expect tab.texts(css(".caption")) == ["Lock it in for good to see into the fog"]
   tab.press_in("Lock in the arrow", "enter")
-  expect tab.texts(css(".caption")) == ["Now tap the turbine in the fog that wakes next"]
+  expect tab.texts(css(".caption")) == ["Slide the edge, and tap the one that wakes next"]
   tab.press("d")
   expect tab.is_disabled("Reveal the front")
   tab.press("c")

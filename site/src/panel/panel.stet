@@ -40,7 +40,7 @@ view Invitation() {
   <p class="lesson">{hillsides.lesson(game.hillside)}</p>
   <ol class="plan">
     <li><b>"Watch"</b>" the order in which they start."</li>
-    <li><b>"Draw"</b>" the way the wind went."</li>
+    <li><b>"Draw"</b>" the way the wind went, and lock it in."</li>
     <li><b>"Predict"</b>" which turbine in the fog wakes next."</li>
   </ol>
   <button class="primary cue" on.click={game.play_or_pause()}>

@@ -14,9 +14,9 @@ view Prompt() {
     if game.round.arrow is none {
       "Drag an arrow the way the wind went"
     } else if game.phase == :aiming {
-      "Lock in the arrow to see into the fog"
+      "Lock it in for good to see into the fog"
     } else if game.round.pick is none {
-      "Now tap the turbine in the fog that wakes next"
+      "Slide the edge, and tap the one that wakes next"
     } else {
       "Happy with that? Reveal the front"
     }
