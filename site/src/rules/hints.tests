@@ -95,6 +95,20 @@ test "the turbines' places give away just as much as README.md says" {
   expect farms.count(farm => points_toward(farm, (550.0, 380.0)) == 70) < walk_count / 5
 }
 
+// A blind arrow earns about 8.
+test "an arrow from the farm's middle to the hill's earns at most 12, and so does its opposite" {
+  set_time_limit(120s)
+  var toward = 0, away = 0
+  for farm in every_farm_on(each(Hillside.all)) {
+    (x, y) = middle_of(farm.seen)
+    arrow = compass.source_of(550.0 - x, 380.0 - y)
+    toward += points_for(farm, arrow)
+    away += points_for(farm, compass.turned(arrow, 180))
+  }
+
+  expect toward <= 12 * walk_count and away <= 12 * walk_count
+}
+
 test "no wind or letter is a good blind guess" {
   set_time_limit(120s)
   hillside = each(Hillside.all)

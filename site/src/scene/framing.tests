@@ -1,7 +1,8 @@
 // Where the farm stands in the picture says nothing of the wind.
 import test_tabs { BoundingBox, BrowserTab, css }
-import ../playing { open_walk }
+import ../playing { answer, open_walk, skip_gust }
 import ../rules/compass
+import ../rules/hillsides { Hillside }
 
 with test_tabs
 
@@ -23,4 +24,27 @@ test "on the first screen, an arrow from the farm's middle to the hill's isn't t
   feet = feet_from_middle(open_walk(7))
   arrow = compass.source_of(-feet.sum(foot => foot.0), -feet.sum(foot => foot.1))
   expect feet.size == 8 and compass.turn_between(252, arrow).abs() >= 38
+}
+
+fn imbalance(offsets: [F64]) -> F64 {
+  ((offsets.min() else panic("no feet")) + (offsets.max() else panic("no feet"))).abs() / 2.0
+}
+
+fn expect_centered(feet: [(F64, F64)]) {
+  expect imbalance(feet.map(foot => foot.0)) < 3.0 and imbalance(feet.map(foot => foot.1)) < 3.0
+}
+
+// The farm's shape then settles its place, and leaves nothing to the wind or the hidden turbines.
+test "until the lock, every farm has as much hill on each side of it as on the other" {
+  set_time_limit(120s)
+  (number, width) = each((1, 1280), (7, 390), (9999, 1600))
+  tab = open_walk(number)
+  tab.resize(width, 800)
+  for hillside in Hillside.all {
+    if hillside != :meadow { tab.click("Next hillside") }
+    expect_centered(feet_from_middle(tab))
+    skip_gust(tab)
+    expect_centered(feet_from_middle(tab))
+    answer(tab, 0, "A")
+  }
 }
