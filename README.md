@@ -21,31 +21,31 @@ lay its edge on any turbine and make the pick without a pointer, and `?` lists t
 
 It's written in Stet, whose pages are experimental, and it has been tried only in Chromium.
 
-## An open question
+## What can be guessed without the starts
 
-**Should the still farm be a hint?** It's set upwind, to leave room for the hidden turbines, so the
-first screen gives away the rough direction before anything turns. A player who reads no start at
-all can average about 330 of 500 by it. On the last three hillsides, that earns far more than
-following the starts by eye. The brief doesn't forbid it, and moving the farms would change every
-link that's been shared, so they stay where they are. **Settle this before links are shared.**
+The game is about reading the starts, so the farm's place mustn't tell the wind. An arrow from the
+farm's middle to the hill's, as they're drawn before the lock, may average at most 12 of 70, and so
+may its opposite. These limits remain, and the owner accepts them:
 
-The alternative is to center each farm, on a larger map. That would end the hints in the first two
-columns of figures, but not those in the last two, which come of hiding only turbines that sleep.
+- The hidden turbines' places hint at the pick, since they all stand downwind.
+- Letters win unevenly: from 26% to 38% of the time on Open Meadow, and from 22% to 28% on Two
+  Pastures.
+- A player can peek in a second tab, which has locks of its own, or in the page's code.
 
 These guesses read no start. They're averaged over every walk, and a test keeps the figures true. A
 cleverer guess may do better. A blind arrow earns about 8 of 70, and a blind pick is right about one
 time in three, or in four on the last two hillsides.
 
-| Hillside | Arrow from the farm's middle to the map's | A pick by that arrow is right | Arrow to the hidden turbines' middle | Nearest hidden turbine wakes first |
+| Hillside | Arrow from the farm's middle to the hill's | Its opposite | A pick by an arrow to the hidden turbines' middle is right | Nearest hidden turbine wakes first |
 |-|-:|-:|-:|-:|
-| Open Meadow | 51 of 70 | 79% | 36 of 70 | 42% |
-| Old Iron | 52 | 79% | 37 | 47% |
-| The Long Ridge | 40 | 74% | 33 | 63% |
-| Two Pastures | 43 | 68% | 42 | 49% |
-| The Liar's Spur | 35 | 62% | 36 | 55% |
+| Open Meadow | 9 of 70 | 6 of 70 | 48% | 42% |
+| Old Iron | 9 | 7 | 55% | 47% |
+| The Long Ridge | 11 | 5 | 58% | 63% |
+| Two Pastures | 8 | 6 | 59% | 49% |
+| The Liar's Spur | 9 | 5 | 58% | 55% |
 
-An arrow from the early starts to the late ones earns 67, 59, 6, 9 and 8. The table's first arrow is
-within 3° on fewer than one farm in five. Each wind is also at least 50° from the one before.
+An arrow from the early starts to the late ones earns 67, 59, 6, 9 and 8. Each wind is also at least
+50° from the one before.
 
 ## The rules that it keeps
 
@@ -63,6 +63,12 @@ wind to within 3°, and the right hidden turbine, is tested on every farm of eve
 
 **Exactly one hidden turbine wakes first.** It's proved that one leads the others by at least 0.3
 seconds, that it starts after all those in view, and that it's the only pick that scores.
+
+**Until the lock, a farm's place tells no more than its shape does.** The scenery stays still, and
+the map slides over it until the turbines on show are centered. It's proved that, before the lock,
+two farms of one shape are given the same place, whatever their winds and their hidden turbines. The
+limit of 12 points is tested on every farm of every walk. That the page draws the turbines, the
+fog's clearings and the arrow in that place is tested on a few walks.
 
 **The hidden turbines show only once the arrow is locked, and that arrow is the one that's scored.**
 It's proved that only locking an arrow makes a round count its hidden turbines as shown, that none
@@ -112,6 +118,7 @@ stand.
 - "The edge's direction" is the way that it travels. A wind is named for where it comes from.
 - The clock stops just after the last start in view, so the hidden turbines are all downwind of the
   farm's middle. A slow one may be upwind of a lighter turbine in view.
+- As the arrow is locked, the farm moves aside to make room for them, and keeps its size.
 - **The shape's pull** is the angle from the true wind to an arrow from the early turbines to the
   late ones, each weighted by how early or late the front reached it. Doing the same with the starts
   gives the delays' further pull. The last three hillsides pull at least 18°, in the whole degrees

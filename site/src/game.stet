@@ -4,6 +4,7 @@ import storage
 import ./rules/compass { Bearing }
 import ./rules/hillsides { Hillside }
 import ./rules/logbook as logbooks { Logbook }
+import ./rules/panning
 import ./rules/planting { WalkNumber }
 import ./rules/round as rounds
 import ./rules/score { Pick }
@@ -59,6 +60,7 @@ pub live phase = @round.phase
 pub live is_answering = @phase is :aiming | :picking
 pub live has_watched = @phase is :aiming | :picking | :revealed(_)
 pub live shows_hidden = @round.shows_hidden()
+pub live pan = panning.pan_of(@round)
 pub live seen_starts = starts.seen_in_order(@farm)
 pub live hidden_starts = starts.hidden_starts(@farm)
 pub live zero = rounds.first_start(@farm)

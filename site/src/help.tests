@@ -66,7 +66,8 @@ test "wherever a drag can lay the edge on a turbine, the panel can lay the same 
   for i, start in starts.seen_in_order(farm) + starts.hidden_starts(farm) {
     if i == farm.seen.size { tab.click("Lock in the arrow") }
     name = if i < farm.seen.size { "{i + 1}" } else { "{words.letter(i - farm.seen.size)}" }
-    drag_on_hill(tab, (20, 100 + 50 * i), (start.turbine.spot.x, start.turbine.spot.y))
+    (x, y) = (start.turbine.spot.x, start.turbine.spot.y)
+    drag_on_hill(tab, (if x < 550 { x + 200 } else { x - 200 }, 200 + 30 * i), (x, y))
     (dragged, bearing) = (sketch_on(tab), tab.value("Wind from"))
     drag_on_hill(tab, (500, 300), (500, 20))
     expect sketch_on(tab) != dragged

@@ -22,9 +22,28 @@ function takeApart() {
     }
   };
 
+  // The map slides over the hill, and the skyline that clips it slides back by as much.
+  const map = page.querySelector("#farm"), skyline = page.querySelector("#hill path");
+  const [left, top, ...size] = map.getAttribute("viewBox").split(" ").map(Number);
+  map.setAttribute("viewBox", size.join(" "));
+  if (skyline.getAttribute("transform") === `translate(${left} ${top + 120})`) skyline.removeAttribute("transform");
+  const onHill = (part) => [placeOf(part)[0] - left, placeOf(part)[1] - top - 120];
+  const halfway = (places) => [0, 1].map((axis) => {
+    const values = places.map((place) => place[axis]);
+    return Math.floor((Math.min(...values) + Math.max(...values)) / 2);
+  });
+
+  const center = halfway(all("#farm .turbine").map(onHill));
+
+  // An arrow that's made with the slider lies at the same place on every farm.
+  for (const sketch of all(".sketch")) {
+    const [x, y] = halfway(all("#farm > .turbine").map(placeOf)), [headX, headY, bearing] = placeOf(sketch);
+    sketch.setAttribute("transform", `translate(${headX - x} ${headY - y}) rotate(${bearing})`);
+  }
+
   // The fog is cleared round the turbines in view, and nowhere else.
   const clearings = all("#foggy circle").map((it) => [+it.getAttribute("cx"), +it.getAttribute("cy") + 20]);
-  const inView = all("#farm > .turbine").map(placeOf);
+  const inView = all("#farm > .turbine").map(onHill);
   for (const part of all("#foggy circle")) part.remove();
 
   // These have the points from earlier hillsides.
@@ -45,7 +64,7 @@ function takeApart() {
   takeOut(".looming .turbine", weightOf);
   takeOut(".turbine", (turbine) => `${weightOf(turbine)} ${turbine.querySelector(".turning") !== null}`);
   takeOut(".choices button", (button) => button.textContent.match(/[A-D]\+\d\.\d/)[0]);
-  return { parts, rest: page.outerHTML, clearings: clearings.sort(), inView: inView.sort() };
+  return { parts, rest: page.outerHTML, clearings: clearings.sort(), inView: inView.sort(), center };
 }
 
 const usual = new Map();
@@ -60,6 +79,7 @@ assert.equal(looks.length, walks.length * 5 * 4);
 for (const { where, hillside, stage, found } of looks) {
   assert.ok(found.inView.length >= 6, `${where}: turbines are missing`);
   assert.deepEqual(found.clearings, found.inView, `${where}: the fog is cleared elsewhere`);
+  assert.deepEqual(found.center, [550, 380], `${where}: the turbines on show aren't centered`);
   const isHidden = ({ name }) => name.startsWith(".hidden-label") || name.startsWith(".looming");
   assert.equal(found.parts.some(isHidden), stage === "picking", `${where}: the hidden turbines`);
   const turning = found.parts.filter(({ name }) => /^\.turbine .* true$/.test(name)).length;

@@ -4,17 +4,19 @@ import ./compass { Bearing }
 import ./farm { Farm }
 import ./front { Front }
 import ./hillsides { Hillside }
+import ./panning
 import ./planting { plant, walk_count }
+import ./round { Round }
 import ./score { Guess }
 import ./turbine { Turbine }
 import ./pull
 
 table hints(hillside: Hillside) -> Hints {
-  :meadow   => Hints { still_points: 51, still_percent: 79, fog_points: 36, nearest_percent: 42 }
-  :iron     => Hints { still_points: 52, still_percent: 79, fog_points: 37, nearest_percent: 47 }
-  :ridge    => Hints { still_points: 40, still_percent: 74, fog_points: 33, nearest_percent: 63 }
-  :pastures => Hints { still_points: 43, still_percent: 68, fog_points: 42, nearest_percent: 49 }
-  :spur     => Hints { still_points: 35, still_percent: 62, fog_points: 36, nearest_percent: 55 }
+  :meadow   => Hints { toward: 9, away: 6, fog_percent: 48, nearest_percent: 42 }
+  :iron     => Hints { toward: 9, away: 7, fog_percent: 55, nearest_percent: 47 }
+  :ridge    => Hints { toward: 11, away: 5, fog_percent: 58, nearest_percent: 63 }
+  :pastures => Hints { toward: 8, away: 6, fog_percent: 59, nearest_percent: 49 }
+  :spur     => Hints { toward: 9, away: 5, fog_percent: 58, nearest_percent: 55 }
 }
 
 // For comparison, the mean of 70 for an arrow from the early starts to the late ones.
@@ -27,12 +29,13 @@ table eye_points(hillside: Hillside) -> Int {
 }
 
 data Hints {
-  // The mean of 70 for an arrow from the middle of the farm to the middle of the map.
-  still_points: Int,
-  // How often that arrow points to the right hidden turbine.
-  still_percent: Int,
-  // The mean for an arrow from the middle of the farm to the middle of the hidden turbines.
-  fog_points: Int,
+  // The mean of 70 for an arrow from the middle of the farm to the middle of the hill, as they're
+  // drawn before the lock, and for its opposite.
+  toward: Int,
+  away: Int,
+  // How often an arrow from the middle of the farm to the middle of the hidden turbines points to
+  // the right one.
+  fog_percent: Int,
   // How often the hidden turbine that's nearest to the middle of the farm wakes first.
   nearest_percent: Int,
 }
@@ -46,9 +49,9 @@ fn points_for(farm: Farm, bearing: Bearing) -> Int {
   score.judge(farm, Guess { bearing, pick: 0 }).for_arrow()
 }
 
-fn points_toward(farm: Farm, target: (F64, F64)) -> Int {
-  (x, y) = middle_of(farm.seen)
-  points_for(farm, compass.source_of(target.0 - x, target.1 - y))
+fn arrow_to_hill(farm: Farm) -> Bearing {
+  ((x, y), pan) = (middle_of(farm.seen), panning.pan_of(Round(farm)))
+  compass.source_of(550.0 - (x + F64(pan.east)), 380.0 - (y + F64(pan.south)))
 }
 
 fn nearest_wakes_first(farm: Farm) -> Bool {
@@ -57,10 +60,11 @@ fn nearest_wakes_first(farm: Farm) -> Bool {
   nearest == farm.hidden[farm.first]
 }
 
-// Picks as if the wind blew from the middle of the farm to the middle of the map, at a usual pace.
-fn still_pick_wakes_first(farm: Farm) -> Bool {
-  (x, y) = middle_of(farm.seen)
-  supposed = Front.blowing(compass.source_of(550.0 - x, 380.0 - y), 9000)
+// Picks as if the wind blew from the middle of the farm to the middle of the hidden turbines, at a
+// usual pace.
+fn fog_pick_wakes_first(farm: Farm) -> Bool {
+  ((x, y), (fog_x, fog_y)) = (middle_of(farm.seen), middle_of(farm.hidden))
+  supposed = Front.blowing(compass.source_of(fog_x - x, fog_y - y), 9000)
   farm.hidden.min_by(turbine => turbine.start(supposed)) == farm.hidden[farm.first]
 }
 
@@ -83,16 +87,13 @@ test "the turbines' places give away just as much as README.md says" {
   hillside = each(Hillside.all)
   farms = every_farm_on(hillside)
   expect hints(hillside) == Hints {
-    still_points: mean(farms.sum(farm => points_toward(farm, (550.0, 380.0)))),
-    still_percent: mean(100 * farms.count(still_pick_wakes_first)),
-    fog_points: mean(farms.sum(farm => points_toward(farm, middle_of(farm.hidden)))),
+    toward: mean(farms.sum(farm => points_for(farm, arrow_to_hill(farm)))),
+    away: mean(farms.sum(farm => points_for(farm, compass.turned(arrow_to_hill(farm), 180)))),
+    fog_percent: mean(100 * farms.count(fog_pick_wakes_first)),
     nearest_percent: mean(100 * farms.count(nearest_wakes_first)),
   }
 
   expect mean(farms.sum(points_by_eye)) == eye_points(hillside)
-
-  // The hint is rough: it's within the 3° that earn full points on under a fifth of the farms.
-  expect farms.count(farm => points_toward(farm, (550.0, 380.0)) == 70) < walk_count / 5
 }
 
 // A blind arrow earns about 8.
@@ -100,8 +101,7 @@ test "an arrow from the farm's middle to the hill's earns at most 12, and so doe
   set_time_limit(120s)
   var toward = 0, away = 0
   for farm in every_farm_on(each(Hillside.all)) {
-    (x, y) = middle_of(farm.seen)
-    arrow = compass.source_of(550.0 - x, 380.0 - y)
+    arrow = arrow_to_hill(farm)
     toward += points_for(farm, arrow)
     away += points_for(farm, compass.turned(arrow, 180))
   }

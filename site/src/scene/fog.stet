@@ -1,7 +1,6 @@
 // Fog lies on every side of the farm. It's drawn from the turbines in view alone, so it doesn't
 // mark the hidden ones.
 import random
-import ../rules/ground { Spot }
 import ./frame
 
 data Bank { x: Int, y: Int, radius: Int }
@@ -20,7 +19,7 @@ fn lay_banks() -> List<Bank> {
   laid
 }
 
-pub view Fog(clearings: List<Spot>) {
+pub view Fog(clearings: List<(Int, Int)>) {
   <radialGradient id="clearing">
     <stop offset="0.45" stop-color="black"/>
     <stop offset="0.7" stop-color="black" stop-opacity="0.55"/>
@@ -33,8 +32,8 @@ pub view Fog(clearings: List<Spot>) {
   </radialGradient>
   <mask id="foggy" maskUnits="userSpaceOnUse" x="-1500" y="-200" width="4100" height="2400">
     <rect x="-1500" y="-200" width="4100" height="2400" fill="white"/>
-    for i, spot in clearings key i {
-      <circle cx={spot.x} cy={spot.y - 20} r="215" fill="url(#clearing)"/>
+    for i, (x, y) in clearings key i {
+      <circle cx={x} cy={y - 20} r="215" fill="url(#clearing)"/>
     }
   </mask>
   <g class="fog" mask="url(#foggy)">

@@ -1,6 +1,5 @@
 // The hillside. The land is a picture of its own, so that a turning rotor doesn't repaint it.
 import ../game
-import ../rules/farm
 import ../rules/score { Pick }
 import ../words
 import ./arrows
@@ -20,13 +19,13 @@ pub view Scene() {
       <scenery.Sky/>
       <scenery.Land/>
       <scenery.Trees/>
-      <Fog clearings={farm.spots_of(game.farm.seen)}/>
+      <Fog clearings={game.farm.seen.map(turbine => game.pan.place(turbine.spot))}/>
       <scenery.NorthMark/>
     </svg>
     <svg
       id="farm"
       class.drawable={game.is_answering}
-      viewBox={frame.view_box}
+      viewBox={frame.view_box_on_map(game.pan)}
       role="img"
       aria-label="The hillside"
       on.pointerdown={sketching.press(event)}
@@ -34,6 +33,9 @@ pub view Scene() {
       on.pointerup={sketching.release(event)}
       on.pointercancel={sketching.cancel()}
     >
+      <clipPath id="hill">
+        <path d={frame.hill} transform="translate({-game.pan.east} {-game.pan.south})"/>
+      </clipPath>
       if game.phase is :revealed(guess) {
         <Paint front={game.farm.front} clock={game.round.clock} zero={game.zero}/>
         <Fan farm={game.farm} drawn={guess.bearing}/>

@@ -62,7 +62,6 @@ pub view Land() {
       stroke-linecap="round"
     />
   </pattern>
-  <clipPath id="hill"><path d={frame.hill}/></clipPath>
   <path d={frame.hill} fill="url(#turf)"/>
   for i, top in fold_tops key i {
     <path

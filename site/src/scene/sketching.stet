@@ -7,17 +7,18 @@ import ./arrows { Placement }
 import ./frame { Point }
 import ./stroke { Stroke }
 
-// This is for an arrow that's made with the slider, and so wasn't drawn anywhere.
-const middle = Placement { head: Point { x: 550.0, y: 380.0 }, length: 220.0 }
+// This is for an arrow that's made with the slider, and so wasn't drawn anywhere. It's the hill's
+// middle, since the map's is downwind of the farm.
+live middle = Placement { head: Point { x: 550.0, y: 380.0 }.on_map(game.pan), length: 220.0 }
 
 // A stroke in progress, with what to put back if it's interrupted.
 data Gesture { stroke: Stroke, old_arrow: Bearing?, old_placement: Placement }
 
-pub var placement = middle
+pub var placement = @middle
 var gesture: Gesture? = none
 
 fn point_of(event: PointerEvent) -> Point {
-  frame.from_screen(event.x, event.y, event.width, event.height)
+  frame.from_screen(event.x, event.y, event.width, event.height).on_map(game.pan)
 }
 
 // A hidden turbine hears a press on it just before the hillside does.
@@ -68,7 +69,7 @@ pub fn is_laid_on(spot: Spot) -> Bool { @placement.head == point_at(spot) }
 // Does for the keyboard what ending a drag on this spot does. With none, it goes back to the
 // middle.
 pub fn lay_on(spot: Spot?) {
-  @placement.head = spot.map(it => point_at(it)) else middle.head
+  @placement.head = spot.map(it => point_at(it)) else @middle.head
 }
 
 // A stroke belongs to one step of an answer, and the arrow's place to the whole of it.
@@ -81,5 +82,5 @@ task forget_stroke {
 task forget_place {
   restart on game.is_answering, game.farm
 
-  @placement = middle
+  @placement = @middle
 }

@@ -134,6 +134,7 @@ test "a second finger is ignored, and a touch that's interrupted draws nothing" 
   expect reading(tab) == "No arrow yet"
 }
 
+// The turbines in view run from 191 to 701 across, and from 198 to 633 down.
 test "the slider and its buttons turn the arrow, even across north" {
   tab = ready_to_answer()
   tab.type("Wind from", "359")
@@ -141,7 +142,7 @@ test "the slider and its buttons turn the arrow, even across north" {
   expect reading(tab) == "From the north, 0°"
   tab.click("Turn anticlockwise")
   tab.click("Turn anticlockwise")
-  expect tab.attribute(css(".sketch"), "transform") == "translate(550 380) rotate(358)"
+  expect tab.attribute(css(".sketch"), "transform") == "translate(446 415) rotate(358)"
 }
 
 test "the slider's first move can be to due north" {
@@ -157,6 +158,7 @@ test "the arrow runs from the press to the release, with its head at the release
   expect tab.attribute(css(".sketch .body"), "d") == "M-3 0 H3 V376 h9 L0 400 l-12 -24 h9 Z"
 }
 
+// On Old Iron they run from 308 to 791 across, and from 85 to 516 down.
 test "where an arrow was drawn is forgotten on the next hillside" {
   tab = ready_to_answer()
   drag_on_hill(tab, (700, 100), (700, 500))
@@ -164,7 +166,7 @@ test "where an arrow was drawn is forgotten on the next hillside" {
   tab.click("Next hillside")
   watch(tab)
   tab.type("Wind from", "90")
-  expect tab.attribute(css(".sketch"), "transform") == "translate(550 380) rotate(90)"
+  expect tab.attribute(css(".sketch"), "transform") == "translate(549 300) rotate(90)"
 }
 
 fn sketch(tab: BrowserTab) -> Text? { tab.attribute(css(".sketch"), "transform") }
