@@ -42,7 +42,7 @@ time in three, or in four on the last two hillsides.
 | Old Iron | 9 | 7 | 55% | 47% |
 | The Long Ridge | 11 | 5 | 58% | 63% |
 | Two Pastures | 8 | 6 | 59% | 49% |
-| The Liar's Spur | 9 | 5 | 58% | 55% |
+| The Liar's Spur | 9 | 6 | 58% | 55% |
 
 An arrow from the early starts to the late ones earns 67, 59, 6, 9 and 8. Each wind is also at least
 50° from the one before.
@@ -110,7 +110,7 @@ with a fingerprint, both natively and as the page's JavaScript, and page tests f
 
 Also tested on every farm of every walk, and not proved: that planting finds a farm, which the proofs
 about a walk assume; that an arrow 4° out still points to the right hidden turbine; that turbines
-leave room for their labels; and all that's said below of the pull and of where the hidden turbines
+leave room for their labels, between them and at the picture's edges; and all that's said below of the pull and of where the hidden turbines
 stand.
 
 ## What the brief left open

@@ -79,7 +79,7 @@ assert.equal(looks.length, walks.length * 5 * 4);
 for (const { where, hillside, stage, found } of looks) {
   assert.ok(found.inView.length >= 6, `${where}: turbines are missing`);
   assert.deepEqual(found.clearings, found.inView, `${where}: the fog is cleared elsewhere`);
-  assert.deepEqual(found.center, [550, 380], `${where}: the turbines on show aren't centered`);
+  assert.deepEqual(found.center, [550, 378], `${where}: the turbines on show aren't centered`);
   const isHidden = ({ name }) => name.startsWith(".hidden-label") || name.startsWith(".looming");
   assert.equal(found.parts.some(isHidden), stage === "picking", `${where}: the hidden turbines`);
   const turning = found.parts.filter(({ name }) => /^\.turbine .* true$/.test(name)).length;

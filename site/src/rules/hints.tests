@@ -16,7 +16,7 @@ table hints(hillside: Hillside) -> Hints {
   :iron     => Hints { toward: 9, away: 7, fog_percent: 55, nearest_percent: 47 }
   :ridge    => Hints { toward: 11, away: 5, fog_percent: 58, nearest_percent: 63 }
   :pastures => Hints { toward: 8, away: 6, fog_percent: 59, nearest_percent: 49 }
-  :spur     => Hints { toward: 9, away: 5, fog_percent: 58, nearest_percent: 55 }
+  :spur     => Hints { toward: 9, away: 6, fog_percent: 58, nearest_percent: 55 }
 }
 
 // For comparison, the mean of 70 for an arrow from the early starts to the late ones.

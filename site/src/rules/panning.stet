@@ -12,16 +12,26 @@ pub data Pan { east: Int, south: Int }
 // Where a spot of the map is drawn on the hill.
 pub fn Pan.place(self, spot: Spot) -> (Int, Int) { (spot.x + @east, spot.y + @south) }
 
+// A phone's labels need a little more than the margin that planting leaves. A start hangs 2 units
+// further down, and the replay's "1st" goes 68 to each side.
+const lift = 2
+const room_for_first = 68
+
 pub fn pan_of(round: Round) -> Pan {
-  centering(
-    if round.shows_hidden() { round.farm.seen + round.farm.hidden } else { round.farm.seen }
-  )
+  farm = round.farm
+  if not round.shows_hidden() { return centering(farm.seen) }
+  pan = centering(farm.seen + farm.hidden)
+  if not round.is_revealed() { return pan }
+
+  // This waits for the replay, since it depends on which turbine wakes first.
+  x = farm.hidden[farm.first].spot.x
+  Pan { ..pan, east: pan.east.clamp(room_for_first - x, ground.width - room_for_first - x) }
 }
 
 fn centering(turbines: [Turbine]) -> Pan {
   Pan {
     east: ground.width / 2 - halfway(turbines.map(turbine => turbine.spot.x)),
-    south: ground.depth / 2 - halfway(turbines.map(turbine => turbine.spot.y)),
+    south: ground.depth / 2 - lift - halfway(turbines.map(turbine => turbine.spot.y)),
   }
 }
 

@@ -1,6 +1,6 @@
 // Where the farm stands in the picture says nothing of the wind.
 import test_tabs { BoundingBox, BrowserTab, css }
-import ../playing { answer, open_walk, skip_gust }
+import ../playing { answer, answer_and_skip_replay, open_question, open_walk, skip_gust }
 import ../rules/compass
 import ../rules/hillsides { Hillside }
 
@@ -47,4 +47,51 @@ test "until the lock, every farm has as much hill on each side of it as on the o
     expect_centered(feet_from_middle(tab))
     answer(tab, 0, "A")
   }
+}
+
+fn is_within(inner: BoundingBox, outer: BoundingBox) -> Bool {
+  outer.x <= inner.x
+    and inner.x + inner.width <= outer.x + outer.width
+    and outer.y <= inner.y
+    and inner.y + inner.height <= outer.y + outer.height
+}
+
+fn expect_all_in_sight(tab: BrowserTab) {
+  (picture, window) =
+    (tab.bounding_box(css(".scene")), BoundingBox { x: 0.0, y: 0.0, width: 390.0, height: 800.0 })
+  expect is_within(picture, window)
+  for part in tab.bounding_boxes(css("#farm :is(.turbine, .foot, .label rect, .label text)")) {
+    expect is_within(part, picture)
+  }
+}
+
+test "on a phone, locking brings every turbine into view, with its label whole and full size" {
+  set_time_limit(120s)
+  tab = open_question(7, :spur)
+  tab.resize(390, 800)
+  tab.type("Wind from", "120")
+  tab.scroll_by(css("h2"), 0.0, 300.0)
+  expect tab.bounding_box(css("#farm")).y < 0.0
+  tab.click("Lock in the arrow")
+  expect tab.count(css(".hidden-label")) == 4 and tab.count(css(".seen-label")) == 6
+  expect_all_in_sight(tab)
+
+  // A start's tag is 58 units wide and a letter's 32. A phone draws 1,100 units across its width,
+  // and labels half as large again.
+  for (part, units) in [(".time rect", 58.0), (".badge", 32.0)] {
+    for box in tab.bounding_boxes(css(part)) {
+      expect box.width >= units * 1.5 * 390.0 / 1100.0 - 0.01
+    }
+  }
+}
+
+// No farm is deeper than the first, and none has its winner further to one side than the second.
+test "the farms that fill the hill have no label cut off" {
+  set_time_limit(120s)
+  (number, hillside) = each((6164, Hillside.meadow), (8187, Hillside.pastures))
+  tab = open_question(number, hillside)
+  tab.resize(390, 800)
+  answer_and_skip_replay(tab)
+  expect tab.count(css(".first")) == 1
+  expect_all_in_sight(tab)
 }

@@ -59,6 +59,9 @@ test "any two labels would fit side by side, however close their turbines stood"
   tab.resize(width, height)
   reaches = (farm.seen + farm.hidden).map(turbine => reach_of(tab, turbine))
   for i, one in reaches {
+    // rules/panning.tests finds this much room between every turbine and the picture's edges.
+    side = if i == farm.seen.size + farm.first { 68.0 } else { 44.0 }
+    expect max(one.west, one.east) <= side and one.south <= 62.0
     for j, other in reaches {
       // There's only ever one "1st".
       if i == j and i == farm.seen.size + farm.first { continue }

@@ -142,7 +142,7 @@ test "the slider and its buttons turn the arrow, even across north" {
   expect reading(tab) == "From the north, 0°"
   tab.click("Turn anticlockwise")
   tab.click("Turn anticlockwise")
-  expect tab.attribute(css(".sketch"), "transform") == "translate(446 415) rotate(358)"
+  expect tab.attribute(css(".sketch"), "transform") == "translate(446 417) rotate(358)"
 }
 
 test "the slider's first move can be to due north" {
@@ -166,7 +166,7 @@ test "where an arrow was drawn is forgotten on the next hillside" {
   tab.click("Next hillside")
   watch(tab)
   tab.type("Wind from", "90")
-  expect tab.attribute(css(".sketch"), "transform") == "translate(549 300) rotate(90)"
+  expect tab.attribute(css(".sketch"), "transform") == "translate(549 302) rotate(90)"
 }
 
 fn sketch(tab: BrowserTab) -> Text? { tab.attribute(css(".sketch"), "transform") }
