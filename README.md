@@ -12,7 +12,8 @@ another. Work out where it came from.
 The replay then paints the front across the grass, and sets your arrow beside the true wind and the
 one that the farm's shape suggested. A walk is five hillsides, worth 100 points each. There are
 9,999 walks, and a link such as `?walk=7` always gives the same one. The panel can turn the arrow,
-lay its edge on any turbine and make the pick without a pointer, and `?` lists the keys.
+lock it, lay its edge on any turbine on show and make the pick without a pointer, and `?` lists the
+keys.
 
     stet run --watch    # serves it at http://127.0.0.1:8080
     stet test --scripts # the scripts in site/test need node and Chromium
@@ -77,7 +78,7 @@ It's also proved that nothing which is done to the tab's logbook turns or unlock
 records an answer with another, and that a round which is opened from the logbook has its lock. That
 the round on show has the logbook's lock is checked after every event in the page tests, which try
 reloads, links and a page that Back wakes. That the page draws and lists no hidden turbine before
-the lock is only tested.
+the lock is only tested. As with an answer, a lock that the browser can't save is lost by a reload.
 
 **No hidden turbine turns until the answer is in.** It's proved that none counts as turning in a
 round that isn't revealed, and that only handing in an arrow and a pick reveals one. Playing,
@@ -103,30 +104,32 @@ turn and on its own walk, that nothing which is done to the tab's logbook change
 answer, and that a saved logbook reads back the same. game.stet could replace the whole logbook,
 which those proofs don't cover. That links, reloads and Back keep every answer is tested, and so is
 keeping an arrow, a lock and a pick that haven't been handed in. If the browser saves nothing, the
-game goes on, but a reload starts the walk again, lock and all.
+game goes on, but a reload starts the walk again.
 
 **A link always gives the same walk.** This isn't proved. A test compares every farm of every walk
 with a fingerprint, both natively and as the page's JavaScript, and page tests follow a few links.
 
 Also tested on every farm of every walk, and not proved: that planting finds a farm, which the proofs
 about a walk assume; that an arrow 4° out still points to the right hidden turbine; that turbines
-leave room for their labels, between them and at the picture's edges; and all that's said below of the pull and of where the hidden turbines
-stand.
+leave room for their labels, between them and at the picture's edges; and all that's said below of
+the pull and of where the hidden turbines stand.
 
 ## What the brief left open
 
 - "The edge's direction" is the way that it travels. A wind is named for where it comes from.
 - The clock stops just after the last start in view, so the hidden turbines are all downwind of the
   farm's middle. A slow one may be upwind of a lighter turbine in view.
-- As the arrow is locked, the farm moves aside to make room for them, and keeps its size.
+- As the arrow is locked, the farm moves aside to make room for the hidden turbines, and keeps its
+  size. The edge stays where it lay among the turbines.
 - **The shape's pull** is the angle from the true wind to an arrow from the early turbines to the
   late ones, each weighted by how early or late the front reached it. Doing the same with the starts
   gives the delays' further pull. The last three hillsides pull at least 18°, in the whole degrees
   that the page shows, and following that pull picks the wrong hidden turbine.
 - An arrow within 3° earns 70 points, less 2 for each further degree. The right pick earns 30.
 - A tab keeps the answers to every walk that's played in it, until it's closed. That includes one
-  that's half made, but not where on the hill its arrow lay. The address always names the walk, and
-  a new one is one that the tab hasn't played. The best total is kept in the browser.
+  that's half made, but not where on the hill its arrow lay. One that was saved before there was a
+  lock comes back as an unlocked arrow with no pick. The address always names the walk, and a new
+  one is one that the tab hasn't played. The best total is kept in the browser.
 
 ## The code
 
