@@ -22,6 +22,22 @@ keys.
 
 It's written in Stet, whose pages are experimental, and it has been tried only in Chromium.
 
+## Clues and the working
+
+Between the end of the gust and the lock, a player can take clues, in this order. They use only the
+turbines in view and their starts as shown, in tenths of a second.
+
+1. **Arrivals, 5 points:** each start less its delay. It's skipped where no turbine in view has one.
+2. **The string, 10 points,** runs from the earliest arrival to the latest. The turbine that's
+   furthest from its line is the witness. Every tie goes to the lower number.
+3. **The knot, 15 points,** is as far along the string as the witness's arrival is between those of
+   its ends. The wind blew square to the line through the two, toward the string's later end.
+
+Each clue that was seen before answering is paid for once, out of that hillside's arrow points,
+which stop at 0. A tab keeps clues as it keeps a lock, and an answer or a lock that was saved before
+there were clues has none. Every replay can show all its clues as the working, which is free, and
+changes no answer or score.
+
 ## What can be guessed without the starts
 
 The game is about reading the starts, so the farm's place mustn't tell the wind. An arrow from the
