@@ -2,7 +2,8 @@
 import icons { Icon }
 import ./game
 import ./rules/score { Pick }
-import ./words { nearest_tenth, tenth }
+import ./rules/starts { nearest_tenth, tenth }
+import ./words
 
 // The slider counts in tenths of a second, from the first start.
 live earliest = nearest_tenth(game.round.opening() - game.zero)

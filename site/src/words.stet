@@ -1,10 +1,7 @@
 // How figures are put on the page.
 import ./rules/compass { Bearing, Turn }
 import ./rules/score { Pick }
-
-pub const tenth = 100_000
-
-pub fn nearest_tenth(time: Int) -> Int { (time + tenth / 2).floor_div(tenth) }
+import ./rules/starts { nearest_tenth }
 
 // Microseconds, as seconds to the nearest tenth.
 pub fn tenths(time: Int) -> Text {

@@ -5,7 +5,7 @@ import ./ground { Spot, squared_distance }
 pub const least_breadth = 130
 
 // Twice the triangle's area, with a sign that says which way round its corners go.
-fn doubled_area(a: Spot, b: Spot, c: Spot) -> Int {
+pub fn doubled_area(a: Spot, b: Spot, c: Spot) -> Int {
   (b.x - a.x) * (c.y - a.y) - (b.y - a.y) * (c.x - a.x)
 }
 

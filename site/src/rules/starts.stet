@@ -6,6 +6,15 @@ import ./turbine { Turbine }
 // `time` is counted from the first start in view.
 pub data Start { turbine: Turbine, time: Int }
 
+// The page shows times in tenths of a second.
+pub const tenth = 100_000
+
+pub fn nearest_tenth(time: Int) -> Int {
+  claim -50_000 <= time - result * 100_000 < 50_000
+
+  (time + tenth / 2).floor_div(tenth)
+}
+
 fn start_of(farm: Farm, turbine: Turbine) -> Start {
   claim result.turbine == turbine
   claim result.time + round.first_start(farm)

@@ -1,0 +1,76 @@
+// How to find the wind from three turbines, with nothing but what the page shows.
+//
+// The front reaches each place along a straight string in turn, at a steady pace. So some place on
+// it was reached just when a third turbine was, and the edge then ran through both.
+import ./compass { Bearing }
+import ./farm { Farm }
+import ./layout
+import ./starts { nearest_tenth, tenth }
+import ./turbine { Turbine }
+
+// A turbine in view as a player sees it: with its number, and its start rounded to a tenth.
+pub data Reading { number: Int, turbine: Turbine, start: Int }
+
+pub fn readings_of(farm: Farm) -> List<Reading> {
+  in_order = starts.seen_in_order(farm)
+  List.filled_by(in_order.size, i => Reading {
+    number: i + 1,
+    turbine: in_order[i].turbine,
+    start: nearest_tenth(in_order[i].time) * tenth,
+  })
+}
+
+pub fn Reading.arrival(self) -> Int { @start - @turbine.weight.delay }
+
+// The string runs from `early` to `late`.
+pub data Working { early: Reading, late: Reading, witness: Reading }
+
+// Of several that tie, `min_by` and `max_by` give the first, which has the lowest number.
+pub fn Working.of(readings: [Reading]) -> Working {
+  require not readings.is_empty()
+
+  early = readings.min_by(it => it.arrival()) else panic("no turbine is in view")
+  late = readings.max_by(it => it.arrival()) else panic("no turbine is in view")
+  witness = readings.max_by(it => offset(early, late, it)) else panic("no turbine is in view")
+  Working { early, late, witness }
+}
+
+// How far a turbine is from the string's line, times the string's length.
+fn offset(early: Reading, late: Reading, other: Reading) -> Int {
+  layout.doubled_area(early.turbine.spot, late.turbine.spot, other.turbine.spot).abs()
+}
+
+// The wind took `span` to run the whole string, and `part` of that to get to the knot.
+fn Working.span(self) -> Int { @late.arrival() - @early.arrival() }
+
+fn Working.part(self) -> Int { @witness.arrival() - @early.arrival() }
+
+// How far along the string the knot is, with halves rounded up.
+pub fn Working.percent(self) -> Int {
+  require @span() > 0
+
+  (200 * @part() + @span()).floor_div(2 * @span())
+}
+
+// Where the knot is on the map, unrounded.
+pub fn Working.knot(self) -> (F64, F64) {
+  require @span() > 0
+
+  (from, to) = (@early.turbine.spot, @late.turbine.spot)
+  share = F64(@part()) / F64(@span())
+  (F64(from.x) + share * F64(to.x - from.x), F64(from.y) + share * F64(to.y - from.y))
+}
+
+// The way the wind went, east and south: square to the line from the knot to the witness, and
+// toward the string's later end. That line is stretched by `span`, to keep it in whole numbers.
+fn Working.travel(self) -> (Int, Int) {
+  (from, to, witness) = (@early.turbine.spot, @late.turbine.spot, @witness.turbine.spot)
+  line_x = @span() * (witness.x - from.x) - @part() * (to.x - from.x)
+  line_y = @span() * (witness.y - from.y) - @part() * (to.y - from.y)
+  if layout.doubled_area(from, to, witness) > 0 { (line_y, -line_x) } else { (-line_y, line_x) }
+}
+
+pub fn Working.wind(self) -> Bearing {
+  (east, south) = @travel()
+  compass.source_of(F64(east), F64(south))
+}
