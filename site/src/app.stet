@@ -54,13 +54,13 @@ view Page() {
 view Progress() {
   <ol class="progress" aria-label="Points on each hillside">
     for i, hillside in Hillside.all key i {
-      result = game.scores.get(i)
+      points = game.scores.get(i)?.points()
       <li
         title={hillside.title}
-        class.scored={result is not none}
+        class.scored={points is not none}
         aria-current={if hillside == game.hillside { "step" }}
       >
-        if result is some(earned) { "{earned.points()}" } else { "·" }
+        if points is some(earned) { "{earned}" } else { "·" }
       </li>
     }
   </ol>

@@ -51,6 +51,7 @@ tested claim match @logbook.value.locked_arrow(@number, @hillside) {
 live planted = planting.plant(@walk.number, @hillside)
 
 pub live best = @saved_best.value
+pub live taken_clues = @walk.clues_on(@hillside)
 pub live scores = @walk.scores()
 pub live total = @scores.sum(result => result.points())
 

@@ -19,7 +19,7 @@ type Move = stay | reload | follow_link | glance_at_link | wake_earlier_page
 fn expect_points(tab: BrowserTab, number: Link, guesses: [Guess]) {
   var expected = List.filled(5, Text("·"))
   for i, guess in guesses {
-    expected[i] = "{score.judge(planting.plant(number, Hillside.all[i]), guess).points()}"
+    expected[i] = "{score.judge(planting.plant(number, Hillside.all[i]), guess, []).points()}"
   }
 
   expect tab.texts(css(".progress li")) == expected

@@ -14,7 +14,7 @@ table praise(miss: Int) -> Str {
 }
 
 pub view Verdict(guess: Guess) {
-  live result = score.judge(game.farm, guess)
+  live result = score.judge(game.farm, guess, game.taken_clues)
 
   <div class="verdict" role="status">
     <p class="headline">

@@ -46,7 +46,7 @@ fn middle_of(turbines: [Turbine]) -> (F64, F64) {
 }
 
 fn points_for(farm: Farm, bearing: Bearing) -> Int {
-  score.judge(farm, Guess { bearing, pick: 0 }).for_arrow()
+  score.judge(farm, Guess { bearing, pick: 0 }, []).for_arrow()
 }
 
 fn arrow_to_hill(farm: Farm) -> Bearing {

@@ -1,5 +1,6 @@
 // Every walk that a tab has played, so that following a link to one costs nothing of another.
 import json { Json }
+import ./clues { Clue }
 import ./compass { Bearing }
 import ./hillsides { Hillside }
 import ./planting { WalkNumber }
@@ -118,6 +119,12 @@ pub fn Logbook.keep_draft(edit self, number: WalkNumber, hillside: Hillside, dra
   if @walk(number).ahead() == hillside { @drafts[number] = draft }
 }
 
+// A clue can't be had once the arrow is locked, even by a page that was left before the lock.
+pub fn Logbook.take_clue(edit self, number: WalkNumber, hillside: Hillside, clue: Clue) {
+  if @locked_arrow(number, hillside) is not none { return }
+  @walks.get_or_insert(number, Walk(number)).take_clue(hillside, clue)
+}
+
 pub fn Logbook.round_on(self, number: WalkNumber, hillside: Hillside) -> Round {
   claim result.farm == planting.plant(number, hillside)
   claim if @walk(number).guesses.get(Int(hillside)) is some(guess) {
@@ -130,7 +137,9 @@ pub fn Logbook.round_on(self, number: WalkNumber, hillside: Hillside) -> Round {
   claim if result.shows_hidden() { result.arrow == @locked_arrow(number, hillside) }
 
   walk = @walk(number)
-  if walk.ahead() == hillside and @drafts.get(number) is some(draft) {
+  is_begun = @drafts.has(number) or not walk.clues_on(hillside).is_empty()
+  if walk.ahead() == hillside and is_begun {
+    draft = @drafts.get(number) else Draft { arrow: none, pick: none }
     return Round.resume(planting.plant(number, hillside), draft)
   }
 

@@ -40,3 +40,15 @@ test "once an arrow is locked, only its pick can change" {
   logbook.record(7, :meadow, guess)
   expect logbook.walk(7).guesses == [guess] and logbook.locked_arrow(7, :iron) is none
 }
+
+test "a clue brings its walk back to the question, and outlasts any draft" {
+  var logbook = Logbook(none)
+  logbook.take_clue(7, :meadow, :string)
+  expect logbook.round_on(7, :meadow).draft() == Draft { arrow: none, pick: none }
+  expect not logbook.unplayed().has(7) and logbook.walk(8).clues_on(:meadow) == []
+  logbook.keep_draft(7, :meadow, Draft { arrow: 252, pick: none, is_locked: true })
+  logbook.take_clue(7, :meadow, :knot)
+  logbook.record(7, :meadow, guess)
+  expect logbook.walk(7).scores()[0].clues == [:string]
+  expect logbook.round_on(7, :iron).phase == :still
+}

@@ -1,5 +1,6 @@
 // What a player answers, and what it's worth.
 import json { Json }
+import ./clues { Clue, price_of }
 import ./compass { Bearing, Turn }
 import ./farm { Farm }
 
@@ -18,15 +19,17 @@ pub data Guess { bearing: Bearing, pick: Pick }
 pub Guess is Json
 
 // `miss` turns the true wind to the player's.
-pub data Score { miss: Turn, is_pick_right: Bool }
+pub data Score { miss: Turn, is_pick_right: Bool, clues: List<Clue> = [] }
 
-pub fn judge(farm: Farm, guess: Guess) -> Score {
+pub fn judge(farm: Farm, guess: Guess, clues: [Clue]) -> Score {
   claim compass.turned(farm.front.bearing(), result.miss) == guess.bearing
   claim result.is_pick_right == wakes_first(farm, guess.pick)
+  claim result.clues == clues
 
   Score {
     miss: compass.turn_between(farm.front.bearing(), guess.bearing),
     is_pick_right: guess.pick == farm.first,
+    clues,
   }
 }
 
@@ -49,24 +52,30 @@ pub fn Score.for_pick(self) -> Int {
   if @is_pick_right { pick_points } else { 0 }
 }
 
-pub fn Score.points(self) -> Int {
-  claim result - @for_arrow() == if @is_pick_right { 30 } else { 0 }
-  claim 0 <= result <= 100
-  claim (result == 100) == (@miss.abs() <= 3 and @is_pick_right)
+// Clues are paid for out of the arrow's points alone.
+pub fn Score.taken_off(self) -> Int { min(price_of(@clues), @for_arrow()) }
 
-  @for_arrow() + @for_pick()
+pub fn Score.points(self) -> Int {
+  claim result - max(0, @for_arrow() - price_of(@clues)) == if @is_pick_right { 30 } else { 0 }
+  claim 0 <= result <= 100
+  claim (result == 100) == (@miss.abs() <= 3 and @is_pick_right and @clues.is_empty())
+
+  @for_arrow() - @taken_off() + @for_pick()
 }
 
 pub proof fn better_answer_never_scores_less(better: Score, worse: Score) {
   require better.miss.abs() <= worse.miss.abs()
     and (better.is_pick_right or not worse.is_pick_right)
+    and every clue in better.clues { worse.clues.has(clue) }
   claim better.points() >= worse.points()
 }
 
-// A player who reads the farm truly loses nothing, and one who has it all backward earns nothing.
-pub proof fn only_the_truth_pays(farm: Farm, guess: Guess) {
+// A player who reads the farm truly and unaided loses nothing, and one who has it all backward
+// earns nothing.
+pub proof fn only_the_truth_pays(farm: Farm, guess: Guess, clues: [Clue]) {
   spec apart = (guess.bearing - farm.front.bearing()).abs()
-  spec points = judge(farm, guess).points()
-  claim (points == 100) == ((apart <= 3 or apart >= 357) and wakes_first(farm, guess.pick))
+  spec points = judge(farm, guess, clues).points()
+  claim (points == 100)
+    == ((apart <= 3 or apart >= 357) and wakes_first(farm, guess.pick) and clues.is_empty())
   claim if 90 <= apart <= 270 and not wakes_first(farm, guess.pick) { points == 0 }
 }

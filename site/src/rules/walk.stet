@@ -1,11 +1,17 @@
 // A walk is one game: five hillsides, answered in order.
 import json { Json }
+import ./clues { Clue, next_clue }
 import ./hillsides { Hillside }
 import ./planting { WalkNumber }
 import ./round { Round }
 import ./score { Guess, Score }
 
-pub type Walk { pub readonly number: WalkNumber, pub readonly guesses: List<Guess> }
+pub type Walk {
+  pub readonly number: WalkNumber,
+  pub readonly guesses: List<Guess>,
+  // This is the only record of the clues, so what the page shows and what it charges can't differ.
+  clues: Map<Hillside, List<Clue>> = Map(),
+}
   claim @guesses.size <= Hillside.all.size
   // No method moves a walk to other farms, or changes or drops an answer that has been given.
   claim every method {
@@ -40,17 +46,30 @@ pub fn Walk.record(edit self, hillside: Hillside, guess: Guess) {
   if @ahead() == hillside { @guesses.push(guess) }
 }
 
+pub fn Walk.clues_on(self, hillside: Hillside) -> List<Clue> { @clues.get(hillside) else [] }
+
+// The clue is named, so a page that Back wakes can't buy one twice, or one that it didn't offer.
+pub fn Walk.take_clue(edit self, hillside: Hillside, clue: Clue) {
+  next = next_clue(planting.plant(@number, hillside).seen, @clues_on(hillside))
+  if @ahead() == hillside and next == clue { @clues.get_or_insert(hillside, []).push(clue) }
+}
+
 pub fn Walk.scores(self) -> List<Score> {
   claim result.size == @guesses.size
   claim every hillside: Hillside {
     if @guesses.get(Int(hillside)) is some(guess) {
-      result[Int(hillside)] == score.judge(planting.plant(@number, hillside), guess)
+      result[Int(hillside)]
+        == score.judge(planting.plant(@number, hillside), guess, @clues_on(hillside))
     }
   }
 
   List.filled_by(
     @guesses.size,
-    i => score.judge(planting.plant(@number, Hillside.all[i]), @guesses[i]),
+    i => score.judge(
+      planting.plant(@number, Hillside.all[i]),
+      @guesses[i],
+      @clues_on(Hillside.all[i]),
+    ),
   )
 }
 
@@ -71,7 +90,7 @@ pub fn Walk.round_on(self, hillside: Hillside) -> Round {
 pub proof fn replay_agrees_with_the_walk(walk: Walk, hillside: Hillside) {
   spec shown = walk.round_on(hillside)
   claim if shown.phase is :revealed(guess) {
-    walk.scores().get(Int(hillside)) == score.judge(shown.farm, guess)
+    walk.scores().get(Int(hillside)) == score.judge(shown.farm, guess, walk.clues_on(hillside))
   } else {
     walk.scores().get(Int(hillside)) is none
   }
