@@ -3,6 +3,7 @@ import widgets/shortcuts
 import widgets/toasts
 import ./game
 import ./help
+import ./panel/clues
 import ./panel/panel { Panel }
 import ./rules/hillsides { Hillside }
 import ./scene/scene { Scene }
@@ -29,7 +30,7 @@ fn press_key(event: KeyEvent) {
 }
 
 view Page() {
-  <div class="game" on.keydown={press_key(event)}>
+  <div class="game" on.keydown={press_key(event)} on.mousedown={clues.drop_second_press(event)}>
     <header>
       <h1><Icon name={icons.wind}/>"Where the Gust Came From"</h1>
       <Progress/>

@@ -1,6 +1,7 @@
 // The state of the game, and all that can change it.
 import router
 import storage
+import ./rules/clues { Clue }
 import ./rules/compass { Bearing }
 import ./rules/hillsides { Hillside }
 import ./rules/logbook as logbooks { Logbook }
@@ -10,6 +11,7 @@ import ./rules/round as rounds
 import ./rules/score { Pick }
 import ./rules/starts
 import ./rules/walk { Walk }
+import ./rules/working as workings { Working }
 
 // An earlier release kept just one walk, and a tab may have been open since then.
 live old_walk = storage.slot<Walk?>("walk", none, area: :tab)
@@ -51,7 +53,6 @@ tested claim match @logbook.value.locked_arrow(@number, @hillside) {
 live planted = planting.plant(@walk.number, @hillside)
 
 pub live best = @saved_best.value
-pub live taken_clues = @walk.clues_on(@hillside)
 pub live scores = @walk.scores()
 pub live total = @scores.sum(result => result.points())
 
@@ -65,6 +66,11 @@ pub live pan = panning.pan_of(@round)
 pub live seen_starts = starts.seen_in_order(@farm)
 pub live hidden_starts = starts.hidden_starts(@farm)
 pub live zero = rounds.first_start(@farm)
+
+pub live readings = workings.readings_of(@farm)
+pub live working = Working.of(@readings)
+pub live taken_clues = @walk.clues_on(@hillside)
+pub live offered_clue = if @phase == :aiming { clues.next_clue(@farm.seen, @taken_clues) } else { none }
 
 // The time that the page's clock shows.
 pub live now = @round.clock - @zero
@@ -134,6 +140,16 @@ fn keep_draft() {
 
   // Saving may find a newer logbook and resume from it, before that has taken or refused the draft.
   if @round.draft() != draft { resume() }
+}
+
+pub fn take_clue(clue: Clue) {
+  if @offered_clue != clue { return }
+  (walked, asked) = (@number, @hillside)
+  @logbook.change(it => it.take_clue(walked, asked, clue))
+
+  // Saving may find a newer logbook and resume from it, before that has the clue.
+  if @round.phase == :still { resume() }
+  show_hillside()
 }
 
 pub fn reveal_front() {

@@ -59,6 +59,17 @@ pub fn pick_and_reveal(tab: BrowserTab, letter: Str) {
   tab.click("Reveal the front")
 }
 
+pub fn take_clues(tab: BrowserTab, count: Int) {
+  for _ in 0..count { tab.click("Take a clue") }
+}
+
+pub fn offer(tab: BrowserTab) -> Text? { tab.texts(css(".offer small")).first() }
+
+// The titles of the clues that the panel shows.
+pub fn clues_shown(tab: BrowserTab) -> List<Text> { tab.texts(css(".account h3")) }
+
+pub fn clue_text(tab: BrowserTab, name: Str) -> Text { tab.texts(css(".about-{name} > p")).join("") }
+
 pub type Saves = Map<Text, Text?>
 
 pub fn saves_of(tab: BrowserTab) -> Saves {

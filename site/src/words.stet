@@ -23,3 +23,7 @@ pub fn signed(turn: Turn) -> Text {
   sign = if turn > 0 { "+" } else if turn < 0 { "−" } else { "" }
   "{sign}{turn.abs()}°"
 }
+
+pub fn clues(count: Int) -> Text {
+  if count == 0 { "no clues" } else { count.with_noun("clue", "clues") }
+}

@@ -6,6 +6,7 @@ import ../rules/ground { Spot }
 import ../rules/score { Pick }
 import ../scene/sketching
 import ../words
+import ./clues { Clues }
 
 live is_locked = game.phase == :picking
 
@@ -30,6 +31,7 @@ pub view Answer() {
     </button>
   }
   <button on.click={game.watch_again()}><Icon name={icons.repeat}/>"Watch again"</button>
+  <Clues/>
 }
 
 // Until there's an arrow the slider rests below 0, or moving it to due north would be no move.

@@ -1,6 +1,7 @@
 // How the answer went.
 import icons { Icon }
 import ../game
+import ../rules/clues
 import ../rules/score { Guess, Score }
 import ../words
 import ./gauge { Gauge }
@@ -26,6 +27,12 @@ pub view Verdict(guess: Guess) {
         <dt>"You drew {guess.bearing}°, which is {@result.miss.abs()}° off"</dt>
         <dd>"{@result.for_arrow()}"<small>" / {score.arrow_points}"</small></dd>
       </div>
+      if not @result.clues.is_empty() {
+        <div>
+          <dt>{clue_sentence(@result)}</dt>
+          <dd>"{if @result.taken_off() > 0 { "−" } else { "" }}{@result.taken_off()}"</dd>
+        </div>
+      }
       <div>
         <dt>{pick_sentence(guess, @result)}</dt>
         <dd>"{@result.for_pick()}"<small>" / {score.pick_points}"</small></dd>
@@ -38,6 +45,12 @@ pub view Verdict(guess: Guess) {
     if game.walk.ahead() is none { "See how you did" } else { "Next hillside" }
     <Icon name={icons.arrow_right}/>
   </button>
+}
+
+fn clue_sentence(result: Score) -> Text {
+  price = clues.price_of(result.clues)
+  cost = "{words.clues(result.clues.size)} cost {price}"
+  if result.taken_off() < price { "{cost}, but the arrow's points stop at 0" } else { cost }
 }
 
 fn pick_sentence(guess: Guess, result: Score) -> Text {

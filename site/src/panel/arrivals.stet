@@ -1,0 +1,36 @@
+// The first clue's sums, for each turbine in view.
+import extra/data_table
+import fields
+import ../game
+import ../words
+
+data Row { number: Int, start: Int, delay: Int, arrival: Int }
+Row is fields.Fields
+
+pub view Arrivals() {
+  live rows = game.readings.map(
+    it => Row { number: it.number, start: it.start, delay: it.turbine.weight.delay, arrival: it.arrival() }
+  )
+
+  live columns = [
+    data_table.column("number", "Turbine"),
+    data_table.column("start", "Start"),
+    data_table.column("delay", "Delay"),
+    data_table.column("arrival", "Arrival"),
+  ]
+
+  live table = data_table.table(@rows, row => "{row.number}", @columns)
+
+  <div class="arrivals">
+    <data_table.Table table={@table} label="Starts and arrivals" cards={false}>
+      view cell(row, field) {
+        match field {
+          "number" => "{row.number}"
+          "start" => "{words.tenths(row.start)} s"
+          "delay" => "{words.tenths(row.delay)} s"
+          else => <b>"{words.tenths(row.arrival)} s"</b>
+        }
+      }
+    </data_table.Table>
+  </div>
+}

@@ -1,0 +1,73 @@
+// The next clue with its price, and what those that have been taken say.
+import icons { Icon }
+import ../game
+import ../rules/clues { Clue }
+import ../rules/working { Reading, Working }
+import ../words
+import ./arrivals { Arrivals }
+
+pub view Clues() {
+  // This takes the focus when the last clue's button goes.
+  <div class="clues" tabindex="-1">
+    if game.offered_clue is some(clue) { <Offer clue={clue}/> }
+    <p class="sr-only announcement" role="status">
+      if game.taken_clues.last() is some(clue) { "{clue.title}. {spoken(clue)}" }
+    </p>
+    // The newest is first, so that it shows just below the button, which stays where it was.
+    for clue in game.taken_clues.reversed() { <Account clue={clue}/> }
+  </div>
+}
+
+var has_just_bought = false
+
+fn buy(clue: Clue, event: PointerEvent) {
+  if event.click_count > 1 { return }
+  @has_just_bought = true
+  game.take_clue(clue)
+}
+
+// On a phone a clue scrolls the page, which may put a slider under the rest of a double click. Stet
+// drops such a click, but a slider moves as soon as it's pressed.
+pub fn drop_second_press(event: PointerEvent) {
+  if event.click_count <= 1 { @has_just_bought = false }
+  if @has_just_bought { event.prevent_default() }
+}
+
+view Offer(clue: Clue) {
+  <button
+    class="offer"
+    aria-label="Take a clue"
+    aria-describedby="next-clue"
+    on.click={buy(clue, event)}
+  >
+    <Icon name={icons.lightbulb}/>"Take a clue"
+    <small id="next-clue">"{clue.title}, {clue.price} points"</small>
+  </button>
+}
+
+view Account(clue: Clue) {
+  <div class="account about-{clue.name}">
+    <h3>{clue.title}</h3>
+    <p>{sentence(clue, game.working)}</p>
+    if clue == :arrivals { <Arrivals/> }
+  </div>
+}
+
+fn sentence(clue: Clue, working: Working) -> Text {
+  Working { early, late, witness } = working
+  match clue {
+    :arrivals => "The wind reached each turbine at its start, less its delay."
+    :string => "It runs from the earliest arrival, {named(early)}, to the latest, {named(late)}. The ring is on the witness, {named(witness)}. Where on the string was the wind as it reached the witness?"
+    :knot => "It's {working.percent()}% of the way from {early.number} to {late.number}. The wind got there as it reached turbine {witness.number}. It blew square to the line through the two, toward the string's later end, at {late.number}."
+  }
+}
+
+fn named(reading: Reading) -> Text {
+  "turbine {reading.number} at {words.tenths(reading.arrival())} s"
+}
+
+// A table isn't announced well, so its arrivals are read out as a list.
+fn spoken(clue: Clue) -> Text {
+  if clue != :arrivals { return sentence(clue, game.working) }
+  "The wind reached {game.readings.map(named).join(", ")}."
+}
