@@ -55,6 +55,7 @@ live planted = planting.plant(@walk.number, @hillside)
 pub live best = @saved_best.value
 pub live scores = @walk.scores()
 pub live total = @scores.sum(result => result.points())
+pub live clue_total = @scores.sum(result => result.clues.size)
 
 // The round changes on every frame, and views that read only these are spared the work.
 pub live farm = @round.farm

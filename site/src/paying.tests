@@ -81,7 +81,31 @@ test "a clue is shown and paid for when nothing can be saved" {
   expect tab.texts(css(".total")) == ["90 points"]
 }
 
-// This is just what the last release saved.
+test "the summary, the rank, the best and the challenge all count the clues" {
+  set_time_limit(120s)
+  tab = open_walk(7)
+  for (count, bearing, letter) in [
+    (2, 222, "B"), (1, 24, "C"), (0, 283, "B"), (0, 229, "C"), (3, 177, "C"),
+  ] {
+    reach_question(tab)
+    take_clues(tab, count)
+    answer(tab, bearing, letter)
+  }
+
+  tab.click("See how you did")
+  if each(true, false) { tab.reload() }
+  expect tab.texts(css(".legs strong")) == ["30", "81", "100", "100", "70"]
+  expect tab.texts(css(".clue-count"))
+    == ["With 2 clues", "With 1 clue", "With no clues", "With no clues", "With 3 clues"]
+  expect tab.texts(css(".final")) == ["381 of 500 points"]
+    and tab.texts(css("h2")) == ["Old miller"]
+  expect tab.stored(:local, "best") == "381"
+  tab.click("Challenge a friend")
+  lines = (tab.copied() else "").lines()
+  expect lines[1..3] == ["30 + 81 + 100 + 100 + 70 = 381", "6 clues taken"]
+  expect lines.size == 4 and lines[3].ends_with("/?walk=7")
+}
+
 test "an answer and a lock from before there were clues come back with none" {
   tab = open_blank_tab()
   walks = `"walks":[[7,{"number":7,"guesses":[{"bearing":244,"pick":1}]}]]`
