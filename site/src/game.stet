@@ -33,6 +33,7 @@ pub live walk = @logbook.value.walk(@number)
 pub var hillside = @walk.ahead() else Hillside.spur
 pub var round = @logbook.value.round_on(@number, @hillside)
 pub var shows_summary = @walk.ahead() is none
+var prefers_arrivals = true
 
 // A round can't change its own farm or answer, but the functions here replace it. The one on show
 // is always this hillside's, and it's revealed just if the walk has its answer.
@@ -71,6 +72,8 @@ pub live zero = rounds.first_start(@farm)
 pub live readings = workings.readings_of(@farm)
 pub live working = Working.of(@readings)
 pub live taken_clues = @walk.clues_on(@hillside)
+pub live shown_clues = if @is_answering { @taken_clues } else { [] }
+pub live shows_arrivals = @prefers_arrivals and @shown_clues.has(:arrivals)
 pub live offered_clue = if @phase == :aiming { clues.next_clue(@farm.seen, @taken_clues) } else { none }
 
 // The time that the page's clock shows.
@@ -153,6 +156,11 @@ pub fn take_clue(clue: Clue) {
   show_hillside()
 }
 
+pub fn show_arrivals(is_on: Bool) {
+  @prefers_arrivals = is_on
+  show_hillside()
+}
+
 pub fn reveal_front() {
   guess = @round.reveal_front() else return
   (walked, answered) = (@number, @hillside)
@@ -184,6 +192,7 @@ fn resume() {
 pub fn visit(hillside: Hillside) {
   @hillside = hillside
   @round = @logbook.value.round_on(@number, hillside)
+  @prefers_arrivals = true
   show_hillside()
 }
 

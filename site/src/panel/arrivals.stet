@@ -1,4 +1,4 @@
-// The first clue's sums, for each turbine in view.
+// The first clue's sums, for each turbine in view, and the switch between starts and arrivals.
 import extra/data_table
 import fields
 import ../game
@@ -21,6 +21,10 @@ pub view Arrivals() {
 
   live table = data_table.table(@rows, row => "{row.number}", @columns)
 
+  <label>
+    <input type="checkbox" role="switch" checked={game.shows_arrivals} on.change={game.show_arrivals(checked)}/>
+    "Show arrivals on the hill"
+  </label>
   <div class="arrivals">
     <data_table.Table table={@table} label="Starts and arrivals" cards={false}>
       view cell(row, field) {

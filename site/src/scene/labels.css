@@ -15,6 +15,8 @@ text {
 .time rect { fill: var(--ink); opacity: 0.88 }
 .first rect { fill: var(--wind); stroke: white; stroke-width: 2; opacity: 1 }
 .time text { fill: white }
+.arrival rect { fill: var(--clue); opacity: 1 }
+.arrival text { fill: var(--ink) }
 .ripple { fill: none; stroke: white; stroke-width: 2; opacity: 0 }
 
 @media (prefers-reduced-motion: no-preference) {

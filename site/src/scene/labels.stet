@@ -3,7 +3,8 @@ import ../rules/starts { Start }
 import ../rules/turbine { Turbine }
 import ../words
 
-pub view SeenLabel(start: Start, order: Int, is_turning: Bool) {
+// A start shows from when it happens. An arrival is a clue, so it stays wherever the clock is.
+pub view SeenLabel(start: Start, order: Int, arrival: Int?, is_turning: Bool) {
   turbine = start.turbine
 
   <g
@@ -11,11 +12,11 @@ pub view SeenLabel(start: Start, order: Int, is_turning: Bool) {
     transform="translate({turbine.spot.x} {turbine.spot.y})"
   >
     <g class="label">
-      if is_turning {
-        <circle class="ripple" r="14"/>
+      if is_turning { <circle class="ripple" r="14"/> }
+      if is_turning or arrival is not none {
         <circle class="foot" r="14"/>
         <text class="order">"{order}"</text>
-        <Time time={start.time}/>
+        <Time time={arrival else start.time} is_arrival={arrival is not none}/>
       } else {
         <circle class="foot" r="6"/>
       }
@@ -44,11 +45,11 @@ pub view HiddenLabel(start: Start, letter: Str, is_picked: Bool, is_turning: Boo
   </g>
 }
 
-view Time(time: Int, is_first: Bool = false) {
+view Time(time: Int, is_first: Bool = false, is_arrival: Bool = false) {
   width = if is_first { 88 } else { 58 }
 
-  <g class="time" class.first={is_first} transform="translate(0 29)">
-    <rect x={-width / 2} y="-12" width={width} height="24" rx="12"/>
+  <g class="time" class.first={is_first} class.arrival={is_arrival} transform="translate(0 29)">
+    <rect x={-width / 2} y="-12" width={width} height="24" rx={if is_arrival { 3 } else { 12 }}/>
     <text>"{if is_first { "1st: " } else { "" }}{words.tenths(time)} s"</text>
   </g>
 }

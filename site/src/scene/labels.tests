@@ -1,5 +1,8 @@
 import test_tabs { BrowserTab, css }
-import ../playing { answer_and_skip_replay, lock, open_question }
+import ../playing {
+  answer, answer_and_skip_replay, lock, open_question, pick_and_reveal, reach_question, take_clues,
+  turning_count,
+}
 import ../rules/hillsides { Hillside }
 import ../rules/planting
 import ../rules/turbine { Turbine }
@@ -68,4 +71,37 @@ test "any two labels would fit side by side, however close their turbines stood"
       expect one.east + other.west <= 112.0 and one.south + other.north <= 132.0
     }
   }
+}
+
+fn times(tab: BrowserTab) -> Text { tab.texts(css(".seen-label .time")).join(", ") }
+
+test "the first clue puts arrivals on the labels, and a switch brings back the starts" {
+  tab = open_question(7, :iron)
+  take_clues(tab, 1)
+  arrivals = "0.0 s, −0.9 s, −0.3 s, 1.2 s, 1.5 s, 2.2 s, 2.6 s, 3.5 s"
+  expect times(tab) == arrivals and tab.count(css(".arrival")) == 8
+  expect tab.texts(css(".seen-label[transform='translate(748 95)'] text"))
+    == ["2", "−0.9 s", "+1.2"]
+  tab.click("Show arrivals on the hill")
+  expect times(tab) == "0.0 s, 0.3 s, 0.9 s, 1.7 s, 2.0 s, 2.2 s, 2.6 s, 4.7 s"
+  expect tab.count(css(".arrival")) == 0
+  tab.press_in("Show arrivals on the hill", "space")
+  expect times(tab) == arrivals
+
+  // The wind has reached three turbines by now, but only one has started.
+  tab.type("Time", "1")
+  expect turning_count(tab) == 1 and times(tab) == arrivals
+  lock(tab, 14)
+  expect times(tab) == arrivals
+  tab.click("Show arrivals on the hill")
+  pick_and_reveal(tab, "C")
+  expect tab.count(css(".arrival")) == 0
+  for _ in 0..2 {
+    reach_question(tab)
+    answer(tab, 0, "A")
+  }
+
+  reach_question(tab)
+  take_clues(tab, 1)
+  expect times(tab) == "−1.2 s, −1.0 s, 0.6 s, 1.0 s, 1.5 s, 2.7 s"
 }

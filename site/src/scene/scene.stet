@@ -68,6 +68,7 @@ view SeenLabels() {
     <labels.SeenLabel
       start={start}
       order={i + 1}
+      arrival={if game.shows_arrivals { game.readings[i].arrival() } else { none }}
       is_turning={game.round.is_turning(start.turbine)}
     />
   }
