@@ -16,6 +16,7 @@
   --shape: #7b3fc4;
   --yours: #d6293e;
   --clue: #ffe03d;
+  --string: #4a2c12;
   --wind-text: light-dark(#0f5f8c, #7cc8f2);
   --yours-text: light-dark(#c01f34, #ff8f9b);
 }

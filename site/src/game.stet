@@ -74,7 +74,12 @@ pub live working = Working.of(@readings)
 pub live taken_clues = @walk.clues_on(@hillside)
 pub live shown_clues = if @is_answering { @taken_clues } else { [] }
 pub live shows_arrivals = @prefers_arrivals and @shown_clues.has(:arrivals)
-pub live offered_clue = if @phase == :aiming { clues.next_clue(@farm.seen, @taken_clues) } else { none }
+
+pub live offered_clue = if @phase == :aiming {
+  clues.next_clue(@farm.seen, @taken_clues)
+} else {
+  none
+}
 
 // The time that the page's clock shows.
 pub live now = @round.clock - @zero

@@ -68,7 +68,9 @@ pub fn offer(tab: BrowserTab) -> Text? { tab.texts(css(".offer small")).first() 
 // The titles of the clues that the panel shows.
 pub fn clues_shown(tab: BrowserTab) -> List<Text> { tab.texts(css(".account h3")) }
 
-pub fn clue_text(tab: BrowserTab, name: Str) -> Text { tab.texts(css(".about-{name} > p")).join("") }
+pub fn clue_text(tab: BrowserTab, name: Str) -> Text {
+  tab.texts(css(".about-{name} > p")).join("")
+}
 
 pub type Saves = Map<Text, Text?>
 

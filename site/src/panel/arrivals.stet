@@ -1,6 +1,6 @@
 // The first clue's sums, for each turbine in view, and the switch between starts and arrivals.
-import extra/data_table
 import fields
+import extra/data_table
 import ../game
 import ../words
 
@@ -8,9 +8,12 @@ data Row { number: Int, start: Int, delay: Int, arrival: Int }
 Row is fields.Fields
 
 pub view Arrivals() {
-  live rows = game.readings.map(
-    it => Row { number: it.number, start: it.start, delay: it.turbine.weight.delay, arrival: it.arrival() }
-  )
+  live rows = game.readings.map(it => Row {
+    number: it.number,
+    start: it.start,
+    delay: it.turbine.weight.delay,
+    arrival: it.arrival(),
+  })
 
   live columns = [
     data_table.column("number", "Turbine"),
@@ -22,7 +25,12 @@ pub view Arrivals() {
   live table = data_table.table(@rows, row => "{row.number}", @columns)
 
   <label>
-    <input type="checkbox" role="switch" checked={game.shows_arrivals} on.change={game.show_arrivals(checked)}/>
+    <input
+      type="checkbox"
+      role="switch"
+      checked={game.shows_arrivals}
+      on.change={game.show_arrivals(checked)}
+    />
     "Show arrivals on the hill"
   </label>
   <div class="arrivals">

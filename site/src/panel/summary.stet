@@ -61,7 +61,9 @@ view Leg(hillside: Hillside, result: Score) {
       <small>
         "You {words.signed(result.miss)}, shape {words.signed(@shape)}, {if result.is_pick_right { "right" } else { "wrong" }} pick"
       </small>
-      if game.clue_total > 0 { <small class="clue-count">"With {words.clues(result.clues.size)}"</small> }
+      if game.clue_total > 0 {
+        <small class="clue-count">"With {words.clues(result.clues.size)}"</small>
+      }
     </span>
     <strong>"{result.points()}"</strong>
   </button>

@@ -12,6 +12,7 @@ import ./machines
 import ./paint { Paint }
 import ./scenery
 import ./sketching
+import ./string
 
 pub view Scene() {
   <div class="scene">
@@ -39,13 +40,16 @@ pub view Scene() {
       if game.phase is :revealed(guess) {
         <Paint front={game.farm.front} clock={game.round.clock} zero={game.zero}/>
         <Fan farm={game.farm} drawn={guess.bearing}/>
-      } else if game.round.arrow is some(bearing) {
+      }
+      <string.Lines working={game.working} shown={game.shown_clues}/>
+      if game.is_answering and game.round.arrow is some(bearing) {
         <g clip-path="url(#hill)">
           <arrows.Sketch bearing={bearing} placement={sketching.placement}/>
         </g>
       }
       if game.shows_hidden { <HiddenTurbines/> }
       <SeenTurbines/>
+      <string.Marks working={game.working} shown={game.shown_clues}/>
       // The labels come last, so that no rotor covers one.
       if game.shows_hidden { <HiddenLabels/> }
       <SeenLabels/>
