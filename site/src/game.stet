@@ -33,6 +33,7 @@ pub live walk = @logbook.value.walk(@number)
 pub var hillside = @walk.ahead() else Hillside.spur
 pub var round = @logbook.value.round_on(@number, @hillside)
 pub var shows_summary = @walk.ahead() is none
+pub var shows_working = false
 var prefers_arrivals = true
 
 // A round can't change its own farm or answer, but the functions here replace it. The one on show
@@ -72,7 +73,7 @@ pub live zero = rounds.first_start(@farm)
 pub live readings = workings.readings_of(@farm)
 pub live working = Working.of(@readings)
 pub live taken_clues = @walk.clues_on(@hillside)
-pub live shown_clues = if @is_answering { @taken_clues } else { [] }
+pub live shown_clues = @walk.clues_shown(@hillside, @shows_working)
 pub live shows_arrivals = @prefers_arrivals and @shown_clues.has(:arrivals)
 
 pub live offered_clue = if @phase == :aiming {
@@ -166,6 +167,11 @@ pub fn show_arrivals(is_on: Bool) {
   show_hillside()
 }
 
+pub fn show_working(is_on: Bool) {
+  @shows_working = is_on
+  show_hillside()
+}
+
 pub fn reveal_front() {
   guess = @round.reveal_front() else return
   (walked, answered) = (@number, @hillside)
@@ -197,6 +203,7 @@ fn resume() {
 pub fn visit(hillside: Hillside) {
   @hillside = hillside
   @round = @logbook.value.round_on(@number, hillside)
+  @shows_working = false
   @prefers_arrivals = true
   show_hillside()
 }

@@ -11,10 +11,10 @@ pub view Clues() {
   <div class="clues" tabindex="-1">
     if game.offered_clue is some(clue) { <Offer clue={clue}/> }
     <p class="sr-only announcement" role="status">
-      if game.taken_clues.last() is some(clue) { "{clue.title}. {spoken(clue)}" }
+      if game.shown_clues.last() is some(clue) { "{clue.title}. {spoken(clue)}" }
     </p>
     // The newest is first, so that it shows just below the button, which stays where it was.
-    for clue in game.taken_clues.reversed() { <Account clue={clue}/> }
+    for clue in game.shown_clues.reversed() { <Account clue={clue}/> }
   </div>
 }
 
@@ -45,7 +45,7 @@ view Offer(clue: Clue) {
   </button>
 }
 
-view Account(clue: Clue) {
+pub view Account(clue: Clue) {
   <div class="account about-{clue.name}">
     <h3>{clue.title}</h3>
     <p>{sentence(clue, game.working)}</p>

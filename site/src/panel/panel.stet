@@ -8,6 +8,7 @@ import ../words
 import ./answer { Answer }
 import ./summary { Summary }
 import ./verdict { Verdict }
+import ./working { Working }
 
 pub view Panel() {
   task start_at_top {
@@ -19,6 +20,7 @@ pub view Panel() {
   // The panel takes the focus when the button that had it goes.
   <section id="panel" class="panel" tabindex="-1">
     if game.shows_summary { <Summary/> } else { <Guide/> }
+    if game.phase is :revealed(_) { <Working/> }
     <Delays/>
   </section>
 }

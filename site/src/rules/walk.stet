@@ -1,6 +1,6 @@
 // A walk is one game: five hillsides, answered in order.
 import json { Json }
-import ./clues { Clue, next_clue }
+import ./clues { Clue, clues_for, next_clue }
 import ./hillsides { Hillside }
 import ./planting { WalkNumber }
 import ./round { Round }
@@ -47,6 +47,12 @@ pub fn Walk.record(edit self, hillside: Hillside, guess: Guess) {
 }
 
 pub fn Walk.clues_on(self, hillside: Hillside) -> List<Clue> { @clues.get(hillside) else [] }
+
+// Until a hillside is answered it shows the clues that were taken, and then all of them or none.
+pub fn Walk.clues_shown(self, hillside: Hillside, shows_working: Bool) -> List<Clue> {
+  if Int(hillside) >= @guesses.size { return @clues_on(hillside) }
+  if shows_working { clues_for(planting.plant(@number, hillside).seen) } else { [] }
+}
 
 // The clue is named, so a page that Back wakes can't buy one twice, or one that it didn't offer.
 pub fn Walk.take_clue(edit self, hillside: Hillside, clue: Clue) {

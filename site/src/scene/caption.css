@@ -17,6 +17,9 @@
 }
 
 .swatch::before { content: ""; display: inline-block; width: 1em; height: 0.35em; margin-right: 0.4em; border-radius: 2px; background: var(--tone); vertical-align: middle }
+.for-string { --tone: var(--string) }
+.for-knot { --tone: var(--clue) }
+.for-knot::before { box-shadow: 0 0 0 1px var(--ink) }
 .wide-only { font-weight: 400 }
 
 @media (width < 640px), (height < 520px) {

@@ -25,9 +25,14 @@ view Prompt() {
 
 view Key() {
   <p class="caption">
-    <span class="swatch wind">"True wind"</span>
-    <span class="swatch shape">"Farm's shape"</span>
-    <span class="swatch yours">"Your arrow"</span>
+    if game.shows_working {
+      <span class="swatch for-string">"The string"</span>
+      <span class="swatch for-knot">"From the knot to the witness"</span>
+    } else {
+      <span class="swatch wind">"True wind"</span>
+      <span class="swatch shape">"Farm's shape"</span>
+      <span class="swatch yours">"Your arrow"</span>
+    }
     <span class="wide-only">"Each stripe is one second"</span>
   </p>
 }

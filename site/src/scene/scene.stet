@@ -39,7 +39,7 @@ pub view Scene() {
       </clipPath>
       if game.phase is :revealed(guess) {
         <Paint front={game.farm.front} clock={game.round.clock} zero={game.zero}/>
-        <Fan farm={game.farm} drawn={guess.bearing}/>
+        if not game.shows_working { <Fan farm={game.farm} drawn={guess.bearing}/> }
       }
       <string.Lines working={game.working} shown={game.shown_clues}/>
       if game.is_answering and game.round.arrow is some(bearing) {
