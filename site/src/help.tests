@@ -28,6 +28,17 @@ test "the help explains both steps, and lists the letters only once the arrow is
   expect tab.has_text(role(:dialog), "Pick turbine C")
 }
 
+test "the help teaches the method with a picture, and gives the prices" {
+  tab = open_walk(7)
+  tab.click("How to play")
+  expect tab.has_text(role(:dialog), "The edge runs through the knot and the witness")
+  expect tab.name_of(css(".help svg[role='img']")).contains("the knot is 25% of the way along")
+  expect tab.has_text(
+    role(:dialog),
+    "arrivals for 5 points, the string for 10 points, the knot for 15 points",
+  )
+}
+
 test "a hillside can be played with the keys alone, as the caption prompts" {
   tab = open_walk(7)
   tab.press("b")
@@ -49,7 +60,7 @@ test "a hillside can be played with the keys alone, as the caption prompts" {
 }
 
 // Turbines 3 and 4 start at 1.7 and 1.8 seconds, and 3 stands at (468, 633).
-test "the help's trick can be done without a pointer" {
+test "the edge can be laid through two turbines without a pointer" {
   tab = open_question(7, :meadow)
   tab.press_in("Turn clockwise", "enter")
   tab.type("Lay the edge on turbine", "3")
