@@ -51,6 +51,9 @@ tested claim match @logbook.value.locked_arrow(@number, @hillside) {
   none => not @round.shows_hidden()
 }
 
+// No clue shows before the gust has been watched.
+tested claim @shown_clues.is_empty() or @has_watched
+
 // Only the claim reads this, which would otherwise plant the farm again on every frame of a test.
 live planted = planting.plant(@walk.number, @hillside)
 
@@ -168,6 +171,9 @@ pub fn show_arrivals(is_on: Bool) {
 }
 
 pub fn show_working(is_on: Bool) {
+  // Answers and clues are in the logbook, and every change to that is saved.
+  claim never uses Storage
+
   @shows_working = is_on
   show_hillside()
 }

@@ -1,6 +1,6 @@
 // Every walk that a tab has played, so that following a link to one costs nothing of another.
 import json { Json }
-import ./clues { Clue }
+import ./clues { Clue, next_clue }
 import ./compass { Bearing }
 import ./hillsides { Hillside }
 import ./planting { WalkNumber }
@@ -29,6 +29,24 @@ pub type Logbook {
         if (old self).locked_arrow(number, hillside) is some(bearing) {
           @locked_arrow(number, hillside) == bearing
         }
+      }
+    }
+  }
+  // No method drops a clue, or adds one once the arrow is locked.
+  claim every method {
+    every number: WalkNumber {
+      every hillside: Hillside {
+        before = (old self).walk(number).clues_on(hillside)
+        after = @walk(number).clues_on(hillside)
+        (every clue in before { after.has(clue) })
+          and ((old self).locked_arrow(number, hillside) is none or after == before)
+      }
+    }
+  }
+  claim every method except [take_clue] {
+    every number: WalkNumber {
+      every hillside: Hillside {
+        @walk(number).clues_on(hillside) == (old self).walk(number).clues_on(hillside)
       }
     }
   }
@@ -121,6 +139,14 @@ pub fn Logbook.keep_draft(edit self, number: WalkNumber, hillside: Hillside, dra
 
 // A clue can't be had once the arrow is locked, even by a page that was left before the lock.
 pub fn Logbook.take_clue(edit self, number: WalkNumber, hillside: Hillside, clue: Clue) {
+  spec before = (old self).walk(number).clues_on(hillside)
+  spec is_open = old (@walk(number).ahead() == hillside and @locked_arrow(number, hillside) is none)
+  spec is_next = next_clue(planting.plant(number, hillside).seen, before) == clue
+  claim @walk(number).clues_on(hillside)
+    == if is_open and is_next { before + [clue] } else { before }
+  claim @walk(number).guesses == (old self).walk(number).guesses
+  claim every other: WalkNumber { other == number or @walk(other) == (old self).walk(other) }
+
   if @locked_arrow(number, hillside) is not none { return }
   @walks.get_or_insert(number, Walk(number)).take_clue(hillside, clue)
 }

@@ -53,7 +53,11 @@ pub fn Score.for_pick(self) -> Int {
 }
 
 // Clues are paid for out of the arrow's points alone.
-pub fn Score.taken_off(self) -> Int { min(price_of(@clues), @for_arrow()) }
+pub fn Score.taken_off(self) -> Int {
+  claim @for_arrow() - result == max(0, @for_arrow() - price_of(@clues))
+
+  min(price_of(@clues), @for_arrow())
+}
 
 pub fn Score.points(self) -> Int {
   claim result - max(0, @for_arrow() - price_of(@clues)) == if @is_pick_right { 30 } else { 0 }
@@ -68,6 +72,15 @@ pub proof fn better_answer_never_scores_less(better: Score, worse: Score) {
     and (better.is_pick_right or not worse.is_pick_right)
     and every clue in better.clues { worse.clues.has(clue) }
   claim better.points() >= worse.points()
+}
+
+// No clue costs the pick's points, or more than its own price, or ever adds to a score.
+pub proof fn clues_cost_no_more_than_they_say(score: Score, aided: Score, clue: Clue) {
+  require aided.miss == score.miss and aided.is_pick_right == score.is_pick_right
+  require aided.clues == score.clues + [clue]
+  claim score.points() - clue.price <= aided.points() <= score.points()
+  claim if score.clues.has(clue) { aided.points() == score.points() }
+  claim if score.is_pick_right { aided.points() >= 30 }
 }
 
 // A player who reads the farm truly and unaided loses nothing, and one who has it all backward

@@ -19,11 +19,20 @@ pub type Walk {
       and @guesses.size >= old @guesses.size
       and every i, guess in old @guesses { @guesses[i] == guess }
   }
+  // Nor does any drop a clue, or add one to a hillside that isn't being asked about.
+  claim every method {
+    every hillside: Hillside {
+      (every clue in (old self).clues_on(hillside) { @clues_on(hillside).has(clue) })
+        and ((old self).ahead() == hillside or @clues_on(hillside) == (old self).clues_on(hillside))
+    }
+  }
+  claim every method except [take_clue] { @clues == old @clues }
 
 pub Walk is Json
 
 pub fn Walk.new(number: WalkNumber) -> Walk {
   claim result.number == number and result.guesses.is_empty()
+  claim every hillside: Hillside { result.clues_on(hillside).is_empty() }
 
   Walk { number, guesses: [] }
 }
@@ -56,6 +65,12 @@ pub fn Walk.clues_shown(self, hillside: Hillside, shows_working: Bool) -> List<C
 
 // The clue is named, so a page that Back wakes can't buy one twice, or one that it didn't offer.
 pub fn Walk.take_clue(edit self, hillside: Hillside, clue: Clue) {
+  spec before = (old self).clues_on(hillside)
+  spec is_next = next_clue(planting.plant(old @number, hillside).seen, before) == clue
+  claim @clues_on(hillside)
+    == if @ahead() == hillside and is_next { before + [clue] } else { before }
+  claim @guesses == old @guesses
+
   next = next_clue(planting.plant(@number, hillside).seen, @clues_on(hillside))
   if @ahead() == hillside and next == clue { @clues.get_or_insert(hillside, []).push(clue) }
 }
@@ -100,6 +115,20 @@ pub proof fn replay_agrees_with_the_walk(walk: Walk, hillside: Hillside) {
   } else {
     walk.scores().get(Int(hillside)) is none
   }
+}
+
+// Whatever clues a hillside shows before its answer, and no others, are charged for with that
+// answer. The working's switch makes no difference.
+pub proof fn clues_on_show_are_paid_for(
+  walk: Walk,
+  hillside: Hillside,
+  shows_working: Bool,
+  guess: Guess,
+) {
+  require walk.ahead() == hillside
+
+  spec answered = Walk { ..walk, guesses: walk.guesses + [guess] }
+  claim answered.scores()[Int(hillside)].clues == walk.clues_shown(hillside, shows_working)
 }
 
 // A reload brings back the same farms and the same answers.

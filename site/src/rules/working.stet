@@ -4,6 +4,7 @@
 // it was reached just when a third turbine was, and the edge then ran through both.
 import ./compass { Bearing }
 import ./farm { Farm }
+import ./front { Front }
 import ./layout
 import ./starts { nearest_tenth, tenth }
 import ./turbine { Turbine }
@@ -12,6 +13,13 @@ import ./turbine { Turbine }
 pub data Reading { number: Int, turbine: Turbine, start: Int }
 
 pub fn readings_of(farm: Farm) -> List<Reading> {
+  claim result.size == farm.seen.size
+  claim every i, start in starts.seen_in_order(farm) {
+    result[i].number == i + 1
+      and result[i].turbine == start.turbine
+      and result[i].start == nearest_tenth(start.time) * 100_000
+  }
+
   in_order = starts.seen_in_order(farm)
   List.filled_by(in_order.size, i => Reading {
     number: i + 1,
@@ -20,7 +28,11 @@ pub fn readings_of(farm: Farm) -> List<Reading> {
   })
 }
 
-pub fn Reading.arrival(self) -> Int { @start - @turbine.weight.delay }
+pub fn Reading.arrival(self) -> Int {
+  claim result + @turbine.weight.delay == @start
+
+  @start - @turbine.weight.delay
+}
 
 // The string runs from `early` to `late`.
 pub data Working { early: Reading, late: Reading, witness: Reading }
@@ -28,6 +40,20 @@ pub data Working { early: Reading, late: Reading, witness: Reading }
 // Of several that tie, `min_by` and `max_by` give the first, which has the lowest number.
 pub fn Working.of(readings: [Reading]) -> Working {
   require not readings.is_empty()
+  require every i, reading in readings { reading.number == i + 1 }
+  claim readings.has(result.early) and readings.has(result.late) and readings.has(result.witness)
+  claim every other in readings {
+    (result.early.arrival(), result.early.number) <= (other.arrival(), other.number)
+  }
+
+  claim every other in readings {
+    (other.arrival(), result.late.number) <= (result.late.arrival(), other.number)
+  }
+
+  claim every other in readings {
+    (offset(result.early, result.late, other), result.witness.number)
+      <= (offset(result.early, result.late, result.witness), other.number)
+  }
 
   early = readings.min_by(it => it.arrival()) else panic("no turbine is in view")
   late = readings.max_by(it => it.arrival()) else panic("no turbine is in view")
@@ -48,6 +74,7 @@ fn Working.part(self) -> Int { @witness.arrival() - @early.arrival() }
 // How far along the string the knot is, with halves rounded up.
 pub fn Working.percent(self) -> Int {
   require @span() > 0
+  claim (2 * result - 1) * @span() <= 200 * @part() < (2 * result + 1) * @span()
 
   (200 * @part() + @span()).floor_div(2 * @span())
 }
@@ -73,4 +100,32 @@ fn Working.travel(self) -> (Int, Int) {
 pub fn Working.wind(self) -> Bearing {
   (east, south) = @travel()
   compass.source_of(F64(east), F64(south))
+}
+
+// Two farms that show the same turbines with the same starts have the same clues, whatever their
+// winds, their hidden turbines and the parts of their times that were rounded away.
+pub proof fn clues_tell_only_what_is_shown(one: Farm, other: Farm) {
+  spec ones = starts.seen_in_order(one)
+  spec others = starts.seen_in_order(other)
+
+  require ones.size == others.size
+  require every i, start in ones {
+    start.turbine == others[i].turbine
+      and nearest_tenth(start.time) == nearest_tenth(others[i].time)
+  }
+
+  claim readings_of(one) == readings_of(other)
+  claim Working.of(readings_of(one)) == Working.of(readings_of(other))
+}
+
+// The method itself is exact, so only rounding can put it out. If the three arrivals are a front's
+// own, the way that it gives is that front's, and not its opposite.
+pub proof fn true_arrivals_give_the_true_wind(working: Working, front: Front, zero: Int) {
+  spec area = offset(working.early, working.late, working.witness)
+
+  require every it in [working.early, working.late, working.witness] {
+    it.arrival() == front.reaches(it.turbine.spot) - zero
+  }
+
+  claim working.travel() == (area * front.east, area * front.south)
 }
