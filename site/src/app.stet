@@ -30,7 +30,7 @@ fn press_key(event: KeyEvent) {
 }
 
 view Page() {
-  <div class="game" on.keydown={press_key(event)} on.mousedown={clues.drop_second_press(event)}>
+  <div class="game" on.keydown={press_key(event)}>
     <header>
       <h1><Icon name={icons.wind}/>"Where the Gust Came From"</h1>
       <Progress/>
@@ -43,7 +43,7 @@ view Page() {
         <Icon name={icons.circle_question_mark}/>
       </button>
     </header>
-    <main>
+    <main class.just-scrolled={clues.wait_out_double_press.running}>
       <div class="stage"><Scene/><Timeline/></div>
       <Panel/>
     </main>

@@ -109,7 +109,7 @@ test "the summary, the rank, the best and the challenge all count the clues" {
 test "an answer and a lock from before there were clues come back with none" {
   tab = open_blank_tab()
   walks = `"walks":[[7,{"number":7,"guesses":[{"bearing":244,"pick":1}]}]]`
-  drafts = `"drafts":[[7,{"arrow":14,"pick":null,"is_locked":true}]]`
+  drafts = `"drafts":[[7,{"arrow":14,"is_locked":true}]]`
   tab.store(:tab, "logbook", "\{{walks},{drafts}," + `"latest":7}`)
   tab.visit("/")
   expect locked_arrow(tab) == 14 and clues_shown(tab) == [] and offer(tab) is none

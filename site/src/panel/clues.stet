@@ -8,7 +8,7 @@ import ./arrivals { Arrivals }
 
 pub view Clues() {
   // This takes the focus when the last clue's button goes.
-  <div class="clues" tabindex="-1">
+  <div class="clues" tabindex="-1" on.click={if event.click_count == 1 { wait_out_double_press() }}>
     if game.offered_clue is some(clue) { <Offer clue={clue}/> }
     <p class="sr-only announcement" role="status">
       if game.shown_clues.last() is some(clue) { "{clue.title}. {spoken(clue)}" }
@@ -18,19 +18,13 @@ pub view Clues() {
   </div>
 }
 
-var has_just_bought = false
+// On a phone, a clue or its switch scrolls the page, which may put a slider under the rest of a
+// double press. Stet drops such a click, but a slider moves as soon as it's touched. So the sliders
+// ignore the pointer while this runs.
+pub action wait_out_double_press() {
+  restart if running
 
-fn buy(clue: Clue, event: PointerEvent) {
-  if event.click_count > 1 { return }
-  @has_just_bought = true
-  game.take_clue(clue)
-}
-
-// On a phone a clue scrolls the page, which may put a slider under the rest of a double click. Stet
-// drops such a click, but a slider moves as soon as it's pressed.
-pub fn drop_second_press(event: PointerEvent) {
-  if event.click_count <= 1 { @has_just_bought = false }
-  if @has_just_bought { event.prevent_default() }
+  await sleep(500ms)
 }
 
 view Offer(clue: Clue) {
@@ -38,7 +32,7 @@ view Offer(clue: Clue) {
     class="offer"
     aria-label="Take a clue"
     aria-describedby="next-clue"
-    on.click={buy(clue, event)}
+    on.click={if event.click_count < 2 { game.take_clue(clue) }}
   >
     <Icon name={icons.lightbulb}/>"Take a clue"
     <small id="next-clue">"{clue.title}, {clue.price} points"</small>

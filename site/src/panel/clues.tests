@@ -103,7 +103,7 @@ test "each press of a key buys one clue, however long it's held, and that clue i
 
 // The first press brings the hill into view. At these heights, that puts a control under the
 // second.
-test "on a phone, the rest of a double click presses nothing else" {
+test "on a phone, the rest of a double click or tap presses nothing else" {
   set_time_limit(120s)
   tab = open_question(7, :iron)
   tab.type("Wind from", "24")
@@ -111,10 +111,28 @@ test "on a phone, the rest of a double click presses nothing else" {
   tab.resize(390, height)
   tab.scroll_by(css(".scene"), 0.0, 2000.0)
   button = tab.bounding_box("Take a clue")
-  tab.double_click("Take a clue")
+  (x, y) = (button.x + button.width / 2.0, button.y + button.height / 2.0)
+  if each(true, false) {
+    tab.double_click("Take a clue")
+  } else {
+    tab.tap("Take a clue")
+    tab.finger_down(css(".game"), x, y)
+    tab.finger_up()
+  }
+
   under = tab.bounding_box(control)
-  expect under.y < button.y + button.height / 2.0 < under.y + under.height
+  expect under.y < y < under.y + under.height
   expect clues_shown(tab) == ["Arrivals"] and tab.bounding_box(css("#farm")).y >= 0.0
   expect tab.value("Wind from") == "24" and tab.is_enabled("Wind from")
   expect tab.value("Time") == tab.attribute("Time", "max")
+}
+
+test "on a phone, the arrow's slider takes a finger again a moment after a clue" {
+  set_time_limit(120s)
+  tab = open_question(7, :meadow)
+  tab.resize(390, 800)
+  tab.tap("Take a clue")
+  wait(600ms)
+  tab.tap("Wind from")
+  expect not tab.is_visible("No arrow yet")
 }
