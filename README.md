@@ -12,8 +12,8 @@ another. Work out where it came from.
 The replay then paints the front across the grass, and sets your arrow beside the true wind and the
 one that the farm's shape suggested. A walk is five hillsides, worth 100 points each. There are
 9,999 walks, and a link such as `?walk=7` always gives the same one. The panel can turn the arrow,
-lock it, lay its edge on any turbine on show and make the pick without a pointer, and `?` lists the
-keys.
+lock it, lay its edge on any turbine on show, take clues and make the pick without a pointer, and
+`?` lists the keys.
 
     stet run --watch    # serves it at http://127.0.0.1:8080
     stet test --scripts # the scripts in site/test need node and Chromium
@@ -33,10 +33,13 @@ turbines in view and their starts as shown, in tenths of a second.
 3. **The knot, 15 points,** is as far along the string as the witness's arrival is between those of
    its ends. The wind blew square to the line through the two, toward the string's later end.
 
-Each clue that was seen before answering is paid for once, out of that hillside's arrow points,
-which stop at 0. A tab keeps clues as it keeps a lock, and an answer or a lock that was saved before
-there were clues has none. Every replay can show all its clues as the working, which is free, and
-changes no answer or score.
+The prices come off that hillside's arrow points, which stop at 0. A tab keeps clues as it keeps a
+lock, and an answer or a lock that was saved before there were clues has none. Every replay can show
+all its clues as the working, for free.
+
+Rounding leaves the working's wind **at most 5° out** over all walks, as on The Liar's Spur of walk
+196. The worst is 4° on The Long Ridge, and 3° on the other three. It's past the 3° that cost
+nothing on 32 of the 49,995 farms. A test keeps these figures true.
 
 ## What can be guessed without the starts
 
@@ -102,8 +105,9 @@ seeking, aiming and choosing can't, and nothing that's done to a round changes i
 revealed answer. game.stet can replace the whole round, which those proofs don't cover. That the
 round on show is this hillside's, and is revealed just if the walk has its answer, is checked after
 every event in the page tests. A script checks, on eight walks, that the markup of the first screen,
-of the gust and of both steps depends on nothing in the farm but the turbines and the starts in
-view. The page plants its own farms, so none of this hides anything from someone who reads its code.
+of the gust and of both steps, with no clue taken, depends on nothing in the farm but the turbines
+and the starts in view. The page plants its own farms, so none of this hides anything from someone
+who reads its code.
 
 **No rotor's heading reveals the wind.** A turbine has no heading, and the view that draws one is
 never given the front. This isn't proved. A script plays eight walks in the built site, and checks
@@ -112,8 +116,29 @@ hillside and at every stage. Page tests measure the blades with motion turned of
 
 **An answer is scored against its own hillside.** It's proved that each guess is measured from that
 farm's wind and against the turbine that really starts first there, that it earns just the points
-given below, and that a replay has the same score as the walk. A smaller miss with as good a pick
-never scores less. Turning a front into degrees and adding up the total are only tested.
+given below less those for its clues, and that a replay has the same score as the walk. A smaller
+miss with as good a pick and no other clue never scores less. Turning a front into degrees and
+adding up the total are only tested.
+
+**Each clue that was seen before answering is paid for exactly once.** The logbook has the only
+record of them. It's proved that it takes just the next clue, on the hillside that's being asked
+about and before the lock, and that nothing which is done to it drops one. It's also proved that the
+clues which are handed to the page before an answer are those that the answer is charged for, and
+that each costs its price once, out of the arrow's points alone. That the page draws just those,
+offers none before the gust has ended and sells one for a double click is only tested, as are
+reloads, links and a page that Back wakes. A clue that the browser can't save is lost by a reload,
+as a lock is.
+
+**A clue depends only on the turbines in view and their shown starts.** It's proved that two farms
+which show the same turbines with the same starts get the same arrivals, string and witness, from
+which alone the knot and the wind are worked out. It's also proved that those three turbines and the
+percent are chosen as above, ties included, and that the method would give the true wind if the
+arrivals were exact. That every farm has a working, and that its wind in degrees is right, is tested
+against plain sums on every farm of every walk. Where the clues are drawn is tested on a few.
+
+**Looking at the working changes no answer or score.** The compiler checks that its switch saves
+nothing, and it's proved that the switch shows no more clues on a hillside that isn't answered.
+Page tests compare the scores before and after.
 
 **An answer isn't lost while its tab is open.** It's proved that a hillside is recorded once, in its
 turn and on its own walk, that nothing which is done to the tab's logbook changes or drops an
@@ -142,6 +167,9 @@ the pull and of where the hidden turbines stand.
   gives the delays' further pull. The last three hillsides pull at least 18°, in the whole degrees
   that the page shows, and following that pull picks the wrong hidden turbine.
 - An arrow within 3° earns 70 points, less 2 for each further degree. The right pick earns 30.
+- Arrivals stay on the labels wherever the clock is, though a start shows only once it has happened.
+  The panel lists the newest clue first. On a phone, both switches bring the hill into view too.
+- Once a walk has any clue, its summary says "With no clues" of each hillside that had none.
 - A tab keeps the answers to every walk that's played in it, until it's closed. That includes one
   that's half made, but not where on the hill its arrow lay. One that was saved before there was a
   lock comes back as an unlocked arrow with no pick. The address always names the walk, and a new
@@ -153,7 +181,7 @@ The page is in site/src. rules/ has no vars or views, and holds the claims: star
 game.stet has the state, scene/ draws the hillside, and panel/ is what's beside it. If a change
 moves any farm, rules/links.tests fails, since shared links would no longer show the same walk.
 
-The page uses Stet's look, icons, dialog, toasts and shortcuts. It leaves out extra/data_table,
-since the summary is five buttons in a fixed order, with nothing to sort or filter. It also leaves
-out the Select in widgets/menus, since the list of turbines is plain text, and the browser's own
-moves the edge at each arrow key.
+The page uses Stet's look, icons, dialog, toasts and shortcuts, and extra/data_table for the
+arrivals. The summary doesn't use that table, since it's five buttons in a fixed order, with nothing
+to sort or filter. The page leaves out the Select in widgets/menus, since the list of turbines is
+plain text, and the browser's own moves the edge at each arrow key.
