@@ -8,7 +8,7 @@ import ./arrivals { Arrivals }
 
 pub view Clues() {
   // This takes the focus when the last clue's button goes.
-  <div class="clues" tabindex="-1" on.click={if event.click_count == 1 { wait_out_double_press() }}>
+  <div class="clues" tabindex="-1">
     if game.offered_clue is some(clue) { <Offer clue={clue}/> }
     <p class="sr-only announcement" role="status">
       if game.shown_clues.last() is some(clue) { "{clue.title}. {spoken(clue)}" }
@@ -16,6 +16,11 @@ pub view Clues() {
     // The newest is first, so that it shows just below the button, which stays where it was.
     for clue in game.shown_clues.reversed() { <Account clue={clue}/> }
   </div>
+}
+
+fn buy(clue: Clue, event: PointerEvent) {
+  if event.click_count == 1 { wait_out_double_press() }
+  if event.click_count < 2 { game.take_clue(clue) }
 }
 
 // On a phone, a clue or its switch scrolls the page, which may put a slider under the rest of a
@@ -32,7 +37,7 @@ view Offer(clue: Clue) {
     class="offer"
     aria-label="Take a clue"
     aria-describedby="next-clue"
-    on.click={if event.click_count < 2 { game.take_clue(clue) }}
+    on.click={buy(clue, event)}
   >
     <Icon name={icons.lightbulb}/>"Take a clue"
     <small id="next-clue">"{clue.title}, {clue.price} points"</small>
