@@ -41,6 +41,24 @@ Rounding leaves the working's wind **at most 5° out** over all walks, as on The
 196. The worst is 4° on The Long Ridge, and 3° on the other three. It's past the 3° that cost
 nothing on 32 of the 49,995 farms. A test keeps these figures true.
 
+## Undo
+
+"Undo", Ctrl+Z or Cmd+Z takes back the last move on this hillside, for free, and then the one
+before. A move is a whole drag on the hill or the arrow's slider, a press of a turning button, a
+step of that slider by a key, laying the edge on a turbine, or a pick. One that changes nothing
+doesn't count. An arrow comes back with its bearing, length and place, and what comes back is saved
+like any other half-made answer. There's no redo, and no limit to the moves.
+
+- **Undo stops at the lock,** which stays final. After it, Undo takes back the picks and the slides
+  of the edge that were made since, down to no pick at all. It does nothing in a replay.
+- **A clue stays taken and paid for.** Undo passes over it, as it does the clock and the switches.
+- It does nothing while the help is open, or the hill or either slider is being dragged.
+- A pick by a key in the middle of a drag is a move of its own. Anything else that's done to the
+  arrow then is part of the drag. An interrupted drag of the slider leaves the arrow where it got
+  to, and so is a move.
+- A reload or another hillside forgets the moves. So does a page that Back wakes, if the tab has
+  saved anything since.
+
 ## What can be guessed without the starts
 
 The game is about reading the starts, so the farm's place mustn't tell the wind. An arrow from the
