@@ -50,7 +50,7 @@ pub type Logbook {
       }
     }
   }
-  claim every method except [keep_draft, record] { @drafts == old @drafts }
+  claim every method except [keep_draft, drop_pick, record] { @drafts == old @drafts }
 
 pub Logbook is Json
 
@@ -135,6 +135,26 @@ pub fn Logbook.keep_draft(edit self, number: WalkNumber, hillside: Hillside, dra
   }
 
   if @walk(number).ahead() == hillside { @drafts[number] = draft }
+}
+
+// keep_draft can't tell a pick that's taken back from a lock on a page that hasn't heard of the
+// pick.
+pub fn Logbook.drop_pick(edit self, number: WalkNumber, hillside: Hillside) {
+  claim if (old self).walk(number).ahead() == hillside
+      and (old @drafts).get(number) is some(draft) {
+    @drafts.get(number) == Draft { ..draft, pick: none }
+  } else {
+    identical(self, old self)
+  }
+
+  claim every other: WalkNumber {
+    other == number or @drafts.get(other) == (old @drafts).get(other)
+  }
+
+  claim @walks == old @walks
+
+  if @walk(number).ahead() != hillside { return }
+  if edit @drafts.get(number) is some(draft) { draft.pick = none }
 }
 
 // A clue can't be had once the arrow is locked, even by a page that was left before the lock.

@@ -41,6 +41,18 @@ test "once an arrow is locked, only its pick can change" {
   expect logbook.walk(7).guesses == [guess] and logbook.locked_arrow(7, :iron) is none
 }
 
+test "a pick is dropped only on the hillside that's being asked about, and its lock stays" {
+  var logbook = Logbook(none)
+  picked = Draft { arrow: 14, pick: 2, is_locked: true }
+  logbook.record(7, :meadow, guess)
+  logbook.keep_draft(7, :iron, picked)
+  logbook.drop_pick(7, :meadow)
+  logbook.drop_pick(8, :meadow)
+  expect logbook.round_on(7, :iron).draft() == picked and logbook.unplayed().has(8)
+  logbook.drop_pick(7, :iron)
+  expect logbook.round_on(7, :iron).draft() == Draft { ..picked, pick: none }
+}
+
 test "a clue brings its walk back to the question, and outlasts any draft" {
   var logbook = Logbook(none)
   logbook.take_clue(7, :meadow, :string)

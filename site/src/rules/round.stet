@@ -209,14 +209,15 @@ pub fn Round.lock_arrow(edit self) {
   if @phase == :aiming and @arrow is not none { @phase = :picking }
 }
 
-pub fn Round.choose(edit self, pick: Pick) {
-  claim if old @phase == :picking and pick < @farm.hidden.size {
+pub fn Round.choose(edit self, pick: Pick?) {
+  claim if old @phase == :picking and (if pick is some(picked) { picked < @farm.hidden.size }) {
     identical(self, Round { ..old self, pick })
   } else {
     identical(self, old self)
   }
 
-  if @phase == :picking and pick < @farm.hidden.size { @pick = pick }
+  if pick is some(picked) and picked >= @farm.hidden.size { return }
+  if @phase == :picking { @pick = pick }
 }
 
 // Hands in the answer and starts the replay, if both halves of it have been given.

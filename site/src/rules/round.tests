@@ -49,6 +49,16 @@ test "an answer needs a locked arrow, and then a turbine that exists" {
   expect round.clock == 9_500_000 and not turning(round).has(false)
 }
 
+test "a pick can be taken back, and the lock stays" {
+  var round = watched()
+  round.aim(260)
+  round.lock_arrow()
+  round.choose(2)
+  round.choose(none)
+  expect round.draft() == Draft { arrow: 260, pick: none, is_locked: true }
+  expect round.reveal_front() is none
+}
+
 type Step =
   | play
   | stop
@@ -56,7 +66,7 @@ type Step =
   | seek(i32)
   | aim(Bearing)
   | lock_arrow
-  | choose(Pick)
+  | choose(Pick?)
   | reveal_front
 
 test "nothing changes an answer once it's in" (steps: List<Step>) {
