@@ -3,6 +3,7 @@ import widgets/shortcuts
 import widgets/toasts
 import ./game
 import ./help
+import ./moving
 import ./panel/clues
 import ./panel/panel { Panel }
 import ./rules/hillsides { Hillside }
@@ -24,7 +25,8 @@ fn press_key(event: KeyEvent) {
   if event.repeat { return }
   match command {
     :play => game.play_or_pause()
-    :pick(pick) => game.choose(pick)
+    :pick(pick) => moving.choose(pick)
+    :undo => if not @shows_help { moving.undo() }
     :help => open_help()
   }
 }

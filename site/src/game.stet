@@ -5,6 +5,7 @@ import ./rules/clues { Clue }
 import ./rules/compass { Bearing }
 import ./rules/hillsides { Hillside }
 import ./rules/logbook as logbooks { Logbook }
+import ./rules/moves { Attempt, Moves, Question }
 import ./rules/panning
 import ./rules/planting { WalkNumber }
 import ./rules/round as rounds
@@ -12,6 +13,7 @@ import ./rules/score { Pick }
 import ./rules/starts
 import ./rules/walk { Walk }
 import ./rules/working as workings { Working }
+import ./scene/arrows { Placement }
 
 // An earlier release kept just one walk, and a tab may have been open since then.
 live old_walk = storage.slot<Walk?>("walk", none, area: :tab)
@@ -35,6 +37,7 @@ pub var round = @logbook.value.round_on(@number, @hillside)
 pub var shows_summary = @walk.ahead() is none
 pub var shows_working = false
 var prefers_arrivals = true
+var moves_made = Moves<Placement>.new()
 
 // A round can't change its own farm or answer, but the functions here replace it. The one on show
 // is always this hillside's, and it's revealed just if the walk has its answer.
@@ -53,6 +56,9 @@ tested claim match @logbook.value.locked_arrow(@number, @hillside) {
 
 // No clue shows before the gust has been watched.
 tested claim @shown_clues.is_empty() or @has_watched
+
+// A replay has nothing to take back.
+tested claim not @can_undo or @is_answering
 
 // Only the claim reads this, which would otherwise plant the farm again on every frame of a test.
 live planted = planting.plant(@walk.number, @hillside)
@@ -84,6 +90,14 @@ pub live offered_clue = if @phase == :aiming {
 } else {
   none
 }
+
+live question = Question {
+  walk: @number,
+  hillside: @hillside,
+  locked_arrow: if @shows_hidden { @round.arrow } else { none },
+}
+
+pub live can_undo = @moves_made.can_take_back(@question)
 
 // The time that the page's clock shows.
 pub live now = @round.clock - @zero
@@ -144,6 +158,27 @@ pub fn lock_arrow() {
 pub fn choose(pick: Pick) {
   @round.choose(pick)
   keep_draft()
+}
+
+// The answer on show, with its arrow lying at `place`.
+pub fn attempt(place: Placement) -> Attempt<Placement> {
+  Attempt { question: @question, arrow: @round.arrow, pick: @round.pick, place }
+}
+
+pub fn note_move(before: Attempt<Placement>, after: Attempt<Placement>) {
+  @moves_made.note(before, after)
+}
+
+// Takes back the last move, and returns where the arrow lay before it.
+pub fn take_back(place: Placement) -> Placement? {
+  on_show = attempt(place)
+  earlier = try @moves_made.take_back(on_show)
+  @round.aim(earlier.arrow)
+  @round.choose(earlier.pick)
+  (walked, asked) = (@number, @hillside)
+  if earlier.pick is none { @logbook.change(it => it.drop_pick(walked, asked)) }
+  keep_draft()
+  earlier.place
 }
 
 fn keep_draft() {
@@ -211,6 +246,7 @@ pub fn visit(hillside: Hillside) {
   @round = @logbook.value.round_on(@number, hillside)
   @shows_working = false
   @prefers_arrivals = true
+  @moves_made = Moves<Placement>.new()
   show_hillside()
 }
 

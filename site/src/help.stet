@@ -7,12 +7,13 @@ import ./rules/hillsides { Hillside }
 import ./rules/score { Pick }
 import ./words
 
-pub type Action = play | pick(Pick) | help
+pub type Action = play | pick(Pick) | undo | help
 
 live pick_count = if game.shows_hidden { game.hillside.hidden_count } else { 0 }
 
 pub live commands = [
   Command { id: Action.play, label: "Play or pause", keys: "p" },
+  Command { id: Action.undo, label: "Undo", keys: "mod+z" },
   Command { id: Action.help, label: "How to play", keys: "?" },
 ] + List.filled_by(@pick_count, i => pick_command(Pick(i)))
 
@@ -38,6 +39,10 @@ pub view Help(on.close) {
       <p>
         <b>"Answer in two steps. "</b>
         "First draw the arrow and lock it in, which is final. Then the turbines in the fog appear. Slide the edge across them, mind their delays, and pick one by a tap or by its letter. You can change the pick until you reveal the front."
+      </p>
+      <p>
+        <b>"Slipped? "</b>
+        "Undo takes back your moves on this hillside, one at a time and for free. It can't take back a clue, or go back past the lock."
       </p>
       <p>
         "An arrow within {score.free_degrees}° earns {score.arrow_points} points, and each further degree costs {score.points_per_degree}. Naming the turbine in the fog that wakes first earns {score.pick_points}."

@@ -24,3 +24,5 @@ h3::before {
 .choices b { font-size: 1.2rem }
 .choices small { color: inherit }
 .choices [aria-pressed="true"] { border-color: var(--yours); background: var(--yours); color: white }
+.pair { display: flex; gap: 0.5rem }
+.pair button { flex: 1 }

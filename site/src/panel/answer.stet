@@ -1,6 +1,7 @@
 // The two steps of an answer. The arrow and the pick can each be given here or on the hillside.
 import icons { Icon }
 import ../game
+import ../moving
 import ../rules/compass { Bearing, Turn }
 import ../rules/ground { Spot }
 import ../rules/score { Pick }
@@ -30,14 +31,19 @@ pub view Answer() {
       <Icon name={icons.lock}/>"Lock in the arrow"
     </button>
   }
-  <button on.click={game.watch_again()}><Icon name={icons.repeat}/>"Watch again"</button>
+  <div class="pair">
+    <button on.click={game.watch_again()}><Icon name={icons.repeat}/>"Watch again"</button>
+    <button disabled={not game.can_undo} on.click={moving.undo()}><Icon name={icons.undo_2}/>"Undo"</button>
+  </div>
   <Clues/>
 }
 
 // Until there's an arrow the slider rests below 0, or moving it to due north would be no move.
 const undrawn = -1
 
-fn nudge(degrees: Turn) { game.aim(compass.turned(game.round.arrow else 0, degrees)) }
+fn aim(bearing: Bearing?) { moving.make(() => game.aim(bearing)) }
+
+fn nudge(degrees: Turn) { aim(compass.turned(game.round.arrow else 0, degrees)) }
 
 view Direction() {
   live arrow = game.round.arrow
@@ -70,7 +76,7 @@ view Direction() {
         max="359"
         disabled={@is_locked}
         value={@arrow else undrawn}
-        on.input={game.aim(Bearing.of(value))}
+        on.input={aim(Bearing.of(value))}
       />
       <button class="icon" aria-label="Turn clockwise" disabled={@is_locked} on.click={nudge(1)}>
         <Icon name={icons.rotate_cw}/>
@@ -124,7 +130,7 @@ view Prediction() {
         <button
           aria-label="Turbine {words.letter(pick)}"
           aria-pressed={game.round.pick == pick}
-          on.click={game.choose(pick)}
+          on.click={moving.choose(pick)}
         >
           <b>{words.letter(pick)}</b>
           <small>"+{words.tenths(turbine.weight.delay)} s"</small>

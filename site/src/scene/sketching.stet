@@ -1,5 +1,6 @@
 // The pointer's part in an answer.
 import ../game
+import ../moving
 import ../rules/compass { Bearing }
 import ../rules/ground { Spot }
 import ../rules/score { Pick }
@@ -53,7 +54,7 @@ pub fn release(event: PointerEvent) {
   held = @gesture else return
   if held.stroke.pointer != event.id { return }
   @gesture = none
-  if held.stroke.tapped(game.farm.hidden) is some(pick) { game.choose(pick) }
+  if held.stroke.tapped(game.farm.hidden) is some(pick) { moving.choose(pick) }
 }
 
 pub fn cancel() {
@@ -69,8 +70,10 @@ pub fn is_laid_on(spot: Spot) -> Bool { @placement.head == point_at(spot) }
 // Does for the keyboard what ending a drag on this spot does. With none, it goes back to the
 // middle.
 pub fn lay_on(spot: Spot?) {
-  @placement.head = spot.map(it => point_at(it)) else @middle.head
+  moving.make(() => { @placement.head = spot.map(it => point_at(it)) else @middle.head })
 }
+
+pub fn put_back(place: Placement) { @placement = place }
 
 // A stroke belongs to one step of an answer, and the arrow's place to the whole of it.
 task forget_stroke {
