@@ -1,17 +1,47 @@
 // What counts as one move, and Undo.
 import ./game
+import ./rules/moves { Attempt }
 import ./rules/score { Pick }
+import ./scene/arrows { Placement }
 import ./scene/sketching
+
+// The pointers that are on the hill or a slider, and the answer from before the first came down.
+data Drag { pointers: List<Int>, start: Attempt<Placement> }
+
+var drag: Drag? = none
+
+// The answer without what a drag is doing to it, since that's no move until the drag ends.
+fn settled() -> Attempt<Placement> {
+  on_show = game.attempt(sketching.placement)
+  if @drag is some(held) { on_show.with_arrow_of(held.start) } else { on_show }
+}
 
 // Makes a change to the answer, as one move.
 pub fn make(change: fn()) {
-  before = game.attempt(sketching.placement)
+  before = settled()
   change()
-  game.note_move(before, game.attempt(sketching.placement))
+  game.note_move(before, settled())
 }
 
 pub fn choose(pick: Pick) { make(() => game.choose(pick)) }
 
+pub fn begin_drag(event: PointerEvent) {
+  if event.button != 0 { return }
+
+  // The same pointer can't be down twice, so if it's listed, its release was lost.
+  end_drag(event.id)
+  @drag = Drag { pointers: (@drag?.pointers else []) + [event.id], start: settled() }
+}
+
+pub fn end_drag(pointer: Int) {
+  held = @drag else return
+  pointers = held.pointers.filter(other => other != pointer)
+  make(() => {
+    @drag = if pointers.is_empty() { none } else { Drag { ..held, pointers } }
+  })
+}
+
 pub fn undo() {
+  if @drag is not none { return }
   if game.take_back(sketching.placement) is some(place) { sketching.put_back(place) }
 }

@@ -1,24 +1,10 @@
-import test_tabs { BrowserTab, css, role, wait }
+import test_tabs { css, role, wait }
 import ./playing {
-  answer, clues_shown, lock, locked_arrow, open_question, pick_and_reveal, reach_question,
-  take_clues,
+  answer, clues_shown, lock, locked_arrow, open_question, pick_and_reveal, picked, reach_question,
+  reading, set_arrows, sketch, take_clues,
 }
 
 with test_tabs
-
-pub fn reading(tab: BrowserTab) -> Text { tab.texts(css(".reading")).join("") }
-
-pub fn picked(tab: BrowserTab) -> List<Text> { tab.texts(css(".picked .letter")) }
-
-// The arrow's place and bearing, and then its length.
-pub fn sketch(tab: BrowserTab) -> List<Text> {
-  if tab.count(css(".sketch")) == 0 { return [] }
-  [".sketch", ".sketch .arrow"].filter_map(part => tab.attribute(css(part), "transform"))
-}
-
-pub fn set_arrows(tab: BrowserTab, bearings: [Int]) {
-  for bearing in bearings { tab.type("Wind from", "{bearing}") }
-}
 
 test "the button and both shortcuts take back one move each, down to no arrow" {
   tab = open_question(7, :meadow)

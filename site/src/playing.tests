@@ -39,6 +39,20 @@ pub fn drag_on_hill(tab: BrowserTab, from: (Int, Int), to: (Int, Int)) {
   tab.pointer_up()
 }
 
+pub fn reading(tab: BrowserTab) -> Text { tab.texts(css(".reading")).join("") }
+
+pub fn picked(tab: BrowserTab) -> List<Text> { tab.texts(css(".picked .letter")) }
+
+// The arrow's place and bearing, and then its length.
+pub fn sketch(tab: BrowserTab) -> List<Text> {
+  if tab.count(css(".sketch")) == 0 { return [] }
+  [".sketch", ".sketch .arrow"].filter_map(part => tab.attribute(css(part), "transform"))
+}
+
+pub fn set_arrows(tab: BrowserTab, bearings: [Int]) {
+  for bearing in bearings { tab.type("Wind from", "{bearing}") }
+}
+
 pub fn lock(tab: BrowserTab, bearing: Int) {
   tab.type("Wind from", "{bearing}")
   tab.click("Lock in the arrow")

@@ -1,6 +1,7 @@
 // The clock under the hillside, which can be paused and dragged, with a mark for each start.
 import icons { Icon }
 import ./game
+import ./moving
 import ./rules/score { Pick }
 import ./rules/starts { nearest_tenth, tenth }
 import ./words
@@ -42,6 +43,7 @@ pub view Timeline() {
         max={@latest}
         disabled={@is_still}
         value={nearest_tenth(game.now)}
+        on.pointerdown={moving.begin_drag(event)}
         on.input={slide_to(value)}
       />
     </div>

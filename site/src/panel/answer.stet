@@ -76,6 +76,7 @@ view Direction() {
         max="359"
         disabled={@is_locked}
         value={@arrow else undrawn}
+        on.pointerdown={moving.begin_drag(event)}
         on.input={aim(Bearing.of(value))}
       />
       <button class="icon" aria-label="Turn clockwise" disabled={@is_locked} on.click={nudge(1)}>

@@ -11,6 +11,11 @@ pub data Question { walk: WalkNumber, hillside: Hillside, locked_arrow: Bearing?
 // An answer as it stood at some moment. `place` is where on the hill its arrow lay.
 pub data Attempt<Place> { question: Question, arrow: Bearing?, pick: Pick?, place: Place }
 
+// An arrow that was drawn for another question stays there.
+pub fn Attempt.with_arrow_of<Place: Copy + Owned>(self, other: Attempt<Place>) -> Attempt<Place> {
+  if other.question == @question { Attempt { ..other, pick: @pick } } else { self }
+}
+
 // The history has the answer from before each move, and they're all answers to this one question.
 pub type Moves<Place> { question: Question?, history: History<Attempt<Place>> }
 

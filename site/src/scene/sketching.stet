@@ -33,6 +33,7 @@ pub fn press(event: PointerEvent) {
 
   // A second finger is ignored, but the same pointer can't be down twice, so its release was lost.
   if @gesture is some(gesture) and gesture.stroke.pointer != event.id { return }
+  moving.begin_drag(event)
   stroke = Stroke { pointer: event.id, from: point_of(event), to: point_of(event), touched }
   @gesture = Gesture { stroke, old_arrow: game.round.arrow, old_placement: @placement }
 }
@@ -61,6 +62,7 @@ pub fn cancel() {
   held = @gesture.take() else return
   @placement = held.old_placement
   game.aim(held.old_arrow)
+  moving.end_drag(held.stroke.pointer)
 }
 
 fn point_at(spot: Spot) -> Point { Point { x: F64(spot.x), y: F64(spot.y) } }
