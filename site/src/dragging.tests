@@ -125,6 +125,14 @@ test "a tap on the hill, or the same drag again, is no move" {
   expect reading(tab) == "No arrow yet" and tab.is_disabled("Undo")
 }
 
+test "a slide that leaves the edge where it's drawn is no move" {
+  tab = open_question(7, :meadow)
+  drag_on_hill(tab, (500, 100), (500, 300))
+  tab.click("Lock in the arrow")
+  drag_on_hill(tab, (500, 100), (500, 300))
+  expect sketch(tab)[0] == "translate(500 300) rotate(0)" and tab.is_disabled("Undo")
+}
+
 test "after the lock, a tap on a turbine, a slide of the edge and a pick during it are a move each" {
   set_time_limit(120s)
   tab = open_question(7, :meadow)

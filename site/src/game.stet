@@ -171,6 +171,8 @@ pub fn note_move(before: Attempt<Placement>, after: Attempt<Placement>) {
 
 // Takes back the last move, and returns where the arrow lay before it.
 pub fn take_back(place: Placement) -> Placement? {
+  // A page that Back woke has to catch up first, which forgets moves that are no longer the last.
+  @logbook.read_again()
   on_show = attempt(place)
   earlier = try @moves_made.take_back(on_show)
   @round.aim(earlier.arrow)

@@ -12,17 +12,17 @@ pub view Arrow(length: F64, ...g) {
 
 fn outline(length: F64) -> Text { "M-3 0 H3 V{length - 24.0} h9 L0 {length} l-12 -24 h9 Z" }
 
-// Where the player's arrow lies. Only its bearing is judged.
+// Where the player's arrow lies, in whole units. Only its bearing is judged.
 pub data Placement { head: Point, length: F64 }
 
 // The player's arrow, with the edge of wind that it implies. It pivots on its head, so the edge can
 // be laid on one turbine and swung onto another.
 pub view Sketch(bearing: Bearing, placement: Placement) {
-  (head, length) = (placement.head, placement.length.round())
+  Placement { head, length } = placement
 
   <g
     class="sketch yours"
-    transform="translate({head.x.round()} {head.y.round()}) rotate({bearing})"
+    transform="translate({head.x} {head.y}) rotate({bearing})"
   >
     <linearGradient id="behind-edge" x1="0" y1="0" x2="0" y2="1">
       <stop offset="0" stop-color="white" stop-opacity="0"/>

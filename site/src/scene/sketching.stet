@@ -42,10 +42,13 @@ pub fn press(event: PointerEvent) {
 pub fn drag(event: PointerEvent) {
   if edit @gesture is some(held) and held.stroke.pointer == event.id {
     drawn = held.stroke.extend(point_of(event))
+
+    // The arrow is drawn in whole units, and a change that can't be seen mustn't count as a move.
+    head = Point { x: held.stroke.to.x.round(), y: held.stroke.to.y.round() }
     if game.phase == :picking {
-      if held.stroke.is_drag { @placement.head = held.stroke.to }
+      if held.stroke.is_drag { @placement.head = head }
     } else if drawn is some(bearing) {
-      @placement = Placement { head: held.stroke.to, length: held.stroke.length() }
+      @placement = Placement { head, length: held.stroke.length().round() }
       game.aim(bearing)
     }
   }
@@ -72,14 +75,16 @@ pub fn is_laid_on(spot: Spot) -> Bool { @placement.head == point_at(spot) }
 // Does for the keyboard what ending a drag on this spot does. With none, it goes back to the
 // middle.
 pub fn lay_on(spot: Spot?) {
-  moving.make(() => { @placement.head = spot.map(it => point_at(it)) else @middle.head })
+  moving.make(() => {
+    @placement.head = spot.map(it => point_at(it)) else @middle.head
+  })
 }
 
 pub fn put_back(place: Placement) { @placement = place }
 
 // A stroke belongs to one step of an answer, and the arrow's place to the whole of it.
 task forget_stroke {
-  restart on game.phase
+  restart on game.phase, game.farm
 
   @gesture = none
 }

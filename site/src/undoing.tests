@@ -1,0 +1,151 @@
+// Whatever else happens in the tab, Undo brings back only what was made on this hillside, and what
+// it leaves on show is what's scored.
+import random { Rng }
+import test_tabs { BrowserTab, css }
+import ./playing {
+  answer, drag_on_hill, lock, locked_arrow, offer, open_question, picked, point_to, reach_question,
+  reading, saves_of, set_arrows, sketch, take_clues, wake_cached_page,
+}
+
+with test_tabs
+
+// The page that's woken has arrows from 100° and 120° on Open Meadow, and could undo both.
+fn wake_after(tab: BrowserTab, later_steps: fn()) {
+  earlier = saves_of(tab)
+  later_steps()
+  wake_cached_page(tab, earlier, () => {
+    reach_question(tab)
+    set_arrows(tab, [100, 120])
+  })
+}
+
+type Stale = undo | turn | drag | dropped_drag
+
+test "a page that Back wakes brings no arrow to the next hillside" {
+  set_time_limit(120s)
+  tab = open_question(7, :meadow)
+  wake_after(tab, () => {
+    answer(tab, 252, "B")
+    reach_question(tab)
+    set_arrows(tab, [14])
+  })
+
+  stale = each(Stale.all)
+  match stale {
+    :undo => tab.click("Undo")
+    :turn => tab.click("Turn clockwise")
+    :drag | :dropped_drag => {
+      point_to(tab, 200, 400)
+      tab.pointer_down()
+      point_to(tab, 600, 400)
+      if stale == :dropped_drag { tab.press("escape") }
+      tab.pointer_up()
+    }
+  }
+
+  expect tab.is_visible("Old Iron") and reading(tab) == "From the north, 14°"
+  expect tab.is_disabled("Undo")
+}
+
+test "Undo on a page that Back wakes can't replace a later arrow, lock or pick" {
+  tab = open_question(7, :meadow)
+  is_locked = each(true, false)
+  wake_after(tab, () => if is_locked { lock(tab, 252) } else { set_arrows(tab, [252]) })
+  tab.click("Undo")
+  expect reading(tab) == "From the west, 252°" and tab.is_disabled("Undo")
+  if not is_locked { tab.click("Lock in the arrow") }
+
+  earlier = saves_of(tab)
+  tab.click("Turbine B")
+  wake_cached_page(tab, earlier, () => {
+    for letter in ["A", "C"][..each(1, 2)] { tab.click("Turbine {letter}") }
+  })
+
+  tab.click("Undo")
+  expect picked(tab) == ["B"] and tab.is_disabled("Undo")
+}
+
+test "a slip on a page that Back wakes can be taken back" {
+  tab = open_question(7, :meadow)
+  wake_after(tab, () => {
+    set_arrows(tab, [120])
+    tab.visit("/?walk=8")
+    reach_question(tab)
+    set_arrows(tab, [40])
+    tab.back()
+  })
+
+  drag_on_hill(tab, (200, 400), (600, 400))
+  tab.click("Undo")
+  expect reading(tab) == "From the south-east, 120°" and tab.is_disabled("Undo")
+}
+
+// All that the page shows of an answer.
+fn answer_on(tab: BrowserTab) -> List<Text> { [reading(tab)] + sketch(tab) + picked(tab) }
+
+type Step = slide | turn | drag | lay | pick | drop_drag | clue | clock | lock | reload | glance
+
+// Few values are used, so that many steps change nothing.
+fn take_step(tab: BrowserTab, step: Step, edit rng: Rng) {
+  can_turn = tab.is_enabled("Wind from")
+  has_arrow = sketch(tab) != []
+  match step {
+    :slide => if can_turn { set_arrows(tab, [90 * rng.below(3)]) }
+    :turn => if can_turn { tab.click("Turn clockwise") }
+    :drag => drag_on_hill(tab, (500, 100), (500, 300 + 100 * rng.below(2)))
+    :lay => if has_arrow { tab.type("Lay the edge on turbine", "{1 + rng.below(2)}") }
+    :pick => tab.press(["a", "b", "c"][rng.below(3)])
+    :drop_drag => {
+      point_to(tab, 500, 100)
+      tab.pointer_down()
+      point_to(tab, 800, 300)
+      tab.press("escape")
+      tab.pointer_up()
+    }
+    :clue => if offer(tab) is not none { take_clues(tab, 1) }
+    :clock => tab.type("Time", "{rng.below(20)}")
+    :lock => if can_turn and has_arrow { tab.press_in("Lock in the arrow", "enter") }
+    :reload => tab.reload()
+    :glance => {
+      tab.visit("/?walk=8")
+      tab.back()
+    }
+  }
+}
+
+// The model is a list of what the page showed before each step that changed it. A page test is too
+// slow for the hundreds of runs that a parameter would bring.
+test "Undo retraces any run of moves, and the answer on show is the one that's scored" {
+  set_time_limit(120s)
+  var rng = random.new(each(1..=6))
+  tab = open_question(7, :meadow)
+  for _ in 0..2 {
+    var earlier = List<List<Text>>()
+    for _ in 0..20 {
+      (shown, locked) = (answer_on(tab), locked_arrow(tab))
+      if rng.below(3) == 0 {
+        tab.press("ctrl+z")
+        expect answer_on(tab) == (earlier.pop() else shown)
+      } else {
+        step = Step.all[rng.below(Step.all.size)]
+        take_step(tab, step, edit rng)
+        reach_question(tab)
+        if answer_on(tab) != shown { earlier.push(shown) }
+        if step is :reload | :glance or locked_arrow(tab) != locked { earlier.clear() }
+      }
+
+      expect tab.is_disabled("Undo") == earlier.is_empty()
+    }
+
+    if locked_arrow(tab) is none { lock(tab, 252) }
+
+    // The list of turbines keeps the letters for itself while it has the focus.
+    tab.focus("Watch again")
+    for key in ["a", "b", "c", "ctrl+z"] { tab.press(key) }
+    bearing = tab.value("Wind from")
+    expect picked(tab) == ["B"]
+    tab.click("Reveal the front")
+    expect tab.has_text(css(".verdict"), "You drew {bearing}°") and picked(tab) == ["B"]
+    reach_question(tab)
+  }
+}
