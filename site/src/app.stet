@@ -32,7 +32,12 @@ fn press_key(event: KeyEvent) {
 }
 
 view Page() {
-  <div class="game" on.keydown={press_key(event)} on.pointerup={moving.end_drag(event.id)} on.pointercancel={moving.end_drag(event.id)}>
+  <div
+    class="game"
+    on.keydown={press_key(event)}
+    on.pointerup={moving.end_drag(event.id)}
+    on.pointercancel={moving.end_drag(event.id)}
+  >
     <header>
       <h1><Icon name={icons.wind}/>"Where the Gust Came From"</h1>
       <Progress/>

@@ -41,6 +41,13 @@ pub fn end_drag(pointer: Int) {
   })
 }
 
+// A slider that the lock disables may never report its release, which would stop Undo for good.
+task forget_drag {
+  restart on game.phase, game.farm
+
+  @drag = none
+}
+
 pub fn undo() {
   if @drag is not none { return }
   if game.take_back(sketching.placement) is some(place) { sketching.put_back(place) }

@@ -33,7 +33,9 @@ pub view Answer() {
   }
   <div class="pair">
     <button on.click={game.watch_again()}><Icon name={icons.repeat}/>"Watch again"</button>
-    <button disabled={not game.can_undo} on.click={moving.undo()}><Icon name={icons.undo_2}/>"Undo"</button>
+    <button disabled={not game.can_undo} on.click={moving.undo()}>
+      <Icon name={icons.undo_2}/>"Undo"
+    </button>
   </div>
   <Clues/>
 }

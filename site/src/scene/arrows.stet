@@ -20,10 +20,7 @@ pub data Placement { head: Point, length: F64 }
 pub view Sketch(bearing: Bearing, placement: Placement) {
   Placement { head, length } = placement
 
-  <g
-    class="sketch yours"
-    transform="translate({head.x} {head.y}) rotate({bearing})"
-  >
+  <g class="sketch yours" transform="translate({head.x} {head.y}) rotate({bearing})">
     <linearGradient id="behind-edge" x1="0" y1="0" x2="0" y2="1">
       <stop offset="0" stop-color="white" stop-opacity="0"/>
       <stop offset="1" stop-color="white" stop-opacity="0.35"/>
