@@ -53,9 +53,9 @@ like any other half-made answer. There's no redo, and no limit to the moves.
   of the edge that were made since, down to no pick at all. It does nothing in a replay.
 - **A clue stays taken and paid for.** Undo passes over it, as it does the clock and the switches.
 - It does nothing while the help is open, or the hill or either slider is being dragged.
-- A pick by a key in the middle of a drag is a move of its own. Anything else that's done to the
-  arrow then is part of the drag. An interrupted drag of the slider leaves the arrow where it got
-  to, and so is a move.
+- A pick in the middle of a drag is a move of its own, but whatever is done to the arrow then is
+  part of the drag. An interrupted drag of the slider leaves the arrow where it got to, and so is a
+  move.
 - A reload or another hillside forgets the moves. So does a page that Back wakes, if the tab has
   saved anything since.
 
@@ -144,8 +144,8 @@ about and before the lock, and that nothing which is done to it drops one. It's 
 clues which are handed to the page before an answer are those that the answer is charged for, and
 that each costs its price once, out of the arrow's points alone. That the page draws just those,
 offers none before the gust has ended and sells one for a double click is only tested, as are
-reloads, links and a page that Back wakes. A clue that the browser can't save is lost by a reload,
-as a lock is.
+reloads, links and a page that Back wakes. The owner accepts that a clue is lost when the browser
+can't save it, as a lock is, or when an older release's page saves over it.
 
 **A clue depends only on the turbines in view and their shown starts.** It's proved that two farms
 which show the same turbines with the same starts get the same arrivals, string and witness, from
@@ -157,6 +157,19 @@ against plain sums on every farm of every walk. Where the clues are drawn is tes
 **Looking at the working changes no answer or score.** The compiler checks that its switch saves
 nothing, and it's proved that the switch shows no more clues on a hillside that isn't answered.
 Page tests compare the scores before and after.
+
+**Undo never brings back an arrow or a pick from another hillside or walk.** It's proved that Undo
+gives nothing unless the last move was made on this walk and hillside, and on this side of the lock,
+and that a move which changes nothing, or ends somewhere else, isn't kept. It's also proved, with a
+number standing for the arrow's place, that one Undo just after a move gives exactly the answer from
+before it, and that a first move leaves nothing from elsewhere under it. Longer runs of Undo are
+only tested, against a model. So are what counts as one move, saving what comes back, and a page
+that Back wakes. The proofs about the lock and the clues cover all that Undo does to a round or the
+logbook.
+
+**The answer that's scored is the one on show at the reveal.** It's proved that a round hands in
+just the arrow and the pick that it has, and Undo changes those themselves. That the page shows them
+is only tested, after random runs of moves and Undo.
 
 **An answer isn't lost while its tab is open.** It's proved that a hillside is recorded once, in its
 turn and on its own walk, that nothing which is done to the tab's logbook changes or drops an
@@ -196,10 +209,11 @@ the pull and of where the hidden turbines stand.
 ## The code
 
 The page is in site/src. rules/ has no vars or views, and holds the claims: start at farm.stet.
-game.stet has the state, scene/ draws the hillside, and panel/ is what's beside it. If a change
-moves any farm, rules/links.tests fails, since shared links would no longer show the same walk.
+game.stet has the state, scene/ draws the hillside, and panel/ is what's beside it. A control that
+changes the answer goes through moving.stet, so that Undo knows of it. If a change moves any farm,
+rules/links.tests fails, since shared links would no longer show the same walk.
 
-The page uses Stet's look, icons, dialog, toasts and shortcuts, and extra/data_table for the
-arrivals. The summary doesn't use that table, since it's five buttons in a fixed order, with nothing
-to sort or filter. The page leaves out the Select in widgets/menus, since the list of turbines is
-plain text, and the browser's own moves the edge at each arrow key.
+The page uses Stet's look, icons, dialog, toasts and shortcuts, extra/undo for the moves, and
+extra/data_table for the arrivals. The summary doesn't use that table, since it's five buttons in a
+fixed order, with nothing to sort or filter. The page leaves out the Select in widgets/menus, since
+the list of turbines is plain text, and the browser's own moves the edge at each arrow key.
