@@ -87,7 +87,13 @@ An arrow from the early starts to the late ones earns 67, 59, 6, 9 and 8. Each w
 
 ## The rules that it keeps
 
-The proofs are about site/src/rules. All that the page draws and says is only tested.
+The proofs are about the rules in site/src/rules. There, a *round* is one visit to a hillside, and
+the *logbook* is a tab's record of its answers, locks and clues.
+
+**For every rule below, the page's own part is only tested.** That means all that it draws and says,
+what a press or a drag does, and which round and logbook it uses, as after a reload, a link or Back.
+The page tests check after every event that the round on show is this hillside's, with the logbook's
+lock and answer.
 
 **A start is one front's arrival plus the delay for the turbine's size:** 0, 0.5 or 1.2 seconds.
 It's proved that a turbine counts as turning from just that moment, and that the times which are
@@ -96,8 +102,9 @@ Rounding them, showing them and painting the edge in the right place are tested,
 
 **A layout that's nearly a line is rejected.** It's proved that the turbines in view never fit in a
 strip narrower than 130 units, on a map of 1,100 by 760, and that no other front would start them
-with the same gaps in time. The page rounds times to tenths of a second. That those still give the
-wind to within 3°, and the right hidden turbine, is tested on every farm of every walk.
+with the same gaps in time. The page rounds times to tenths of a second. That a best fit to all of
+those still gives the wind to within 3°, and the right hidden turbine, is tested on every farm of
+every walk. The clues use just three turbines, and can be 5° out.
 
 **Exactly one hidden turbine wakes first.** It's proved that one leads the others by at least 0.3
 seconds, that it starts after all those in view, and that it's the only pick that scores.
@@ -109,23 +116,17 @@ limit of 12 points is tested on every farm of every walk. That the page draws th
 fog's clearings and the arrow in that place is tested on a few walks.
 
 **The hidden turbines show only once the arrow is locked, and that arrow is the one that's scored.**
-It's proved that only locking an arrow makes a round count its hidden turbines as shown, that none
-can be picked before that, and that nothing which is done to the round turns the arrow afterward.
-It's also proved that nothing which is done to the tab's logbook turns or unlocks a locked arrow, or
-records an answer with another, and that a round which is opened from the logbook has its lock. That
-the round on show has the logbook's lock is checked after every event in the page tests, which try
-reloads, links and a page that Back wakes. That the page draws and lists no hidden turbine before
-the lock is only tested. As with an answer, a lock that the browser can't save is lost by a reload.
+It's proved that only locking an arrow brings out a round's hidden turbines, that none can be picked
+before that, and that the arrow can't be turned afterward. It's also proved that the logbook keeps a
+locked arrow as it is, refuses an answer with any other, and gives the lock back when the round is
+opened again. That the page draws and lists no hidden turbine before the lock is only tested.
 
 **No hidden turbine turns until the answer is in.** It's proved that none counts as turning in a
 round that isn't revealed, and that only handing in an arrow and a pick reveals one. Playing,
-seeking, aiming and choosing can't, and nothing that's done to a round changes its farm or a
-revealed answer. game.stet can replace the whole round, which those proofs don't cover. That the
-round on show is this hillside's, and is revealed just if the walk has its answer, is checked after
-every event in the page tests. A script checks, on eight walks, that the markup of the first screen,
-of the gust and of both steps, with no clue taken, depends on nothing in the farm but the turbines
-and the starts in view. The page plants its own farms, so none of this hides anything from someone
-who reads its code.
+seeking, aiming and choosing can't, and none of them changes the farm or a revealed answer. A script
+checks on eight walks, with no clue taken, that the page before the reveal depends on nothing in the
+farm but the turbines on show and the starts in view. The page plants its own farms, so none of this
+hides anything from someone who reads its code.
 
 **No rotor's heading reveals the wind.** A turbine has no heading, and the view that draws one is
 never given the front. This isn't proved. A script plays eight walks in the built site, and checks
@@ -143,9 +144,9 @@ record of them. It's proved that it takes just the next clue, on the hillside th
 about and before the lock, and that nothing which is done to it drops one. It's also proved that the
 clues which are handed to the page before an answer are those that the answer is charged for, and
 that each costs its price once, out of the arrow's points alone. That the page draws just those,
-offers none before the gust has ended and sells one for a double click is only tested, as are
-reloads, links and a page that Back wakes. The owner accepts that a clue is lost when the browser
-can't save it, as a lock is, or when an older release's page saves over it.
+offers none before the gust has ended and charges a double click only once is only tested. The owner
+accepts that a clue is lost when the browser can't save it, or when an older release's page saves
+over it.
 
 **A clue depends only on the turbines in view and their shown starts.** It's proved that two farms
 which show the same turbines with the same starts get the same arrivals, string and witness, from
@@ -158,25 +159,23 @@ against plain sums on every farm of every walk. Where the clues are drawn is tes
 nothing, and it's proved that the switch shows no more clues on a hillside that isn't answered.
 Page tests compare the scores before and after.
 
-**Undo never brings back an arrow or a pick from another hillside or walk.** It's proved that Undo
-gives nothing unless the last move was made on this walk and hillside, and on this side of the lock,
-and that a move which changes nothing, or ends somewhere else, isn't kept. It's also proved, with a
-number standing for the arrow's place, that one Undo just after a move gives exactly the answer from
-before it, and that a first move leaves nothing from elsewhere under it. Longer runs of Undo are
-only tested, against a model. So are what counts as one move, saving what comes back, and a page
-that Back wakes. The proofs about the lock and the clues cover all that Undo does to a round or the
-logbook.
+**Undo never brings back an arrow or a pick from another hillside or walk.** The page marks each
+move with its walk, its hillside and whether it came before the lock. Going by those marks, it's
+proved that Undo gives nothing from anywhere else, and that one Undo just after a move gives exactly
+the answer from before it. It's also proved that a move which changes nothing isn't kept. Marking
+the moves rightly, deciding what counts as one move, showing and saving what comes back, and several
+presses of Undo in a row are only tested. The rules above about the lock and the clues hold for Undo
+too.
 
 **The answer that's scored is the one on show at the reveal.** It's proved that a round hands in
-just the arrow and the pick that it has, and Undo changes those themselves. That the page shows them
-is only tested, after random runs of moves and Undo.
+just the arrow and the pick that it has. That those are the ones on show, even after Undo, and that
+the page passes them on to the logbook, is only tested, after random runs of moves and Undo.
 
 **An answer isn't lost while its tab is open.** It's proved that a hillside is recorded once, in its
-turn and on its own walk, that nothing which is done to the tab's logbook changes or drops an
-answer, and that a saved logbook reads back the same. game.stet could replace the whole logbook,
-which those proofs don't cover. That links, reloads and Back keep every answer is tested, and so is
-keeping an arrow, a lock and a pick that haven't been handed in. If the browser saves nothing, the
-game goes on, but a reload starts the walk again.
+turn and on its own walk, that the logbook never changes or drops an answer, and that a saved
+logbook reads back the same. That the page saves it in time is only tested, and so is keeping an
+arrow, a lock and a pick that haven't been handed in. If the browser saves nothing, the game goes on
+with no warning, and a reload loses the walk's answers, lock and clues.
 
 **A link always gives the same walk.** This isn't proved. A test compares every farm of every walk
 with a fingerprint, both natively and as the page's JavaScript, and page tests follow a few links.
