@@ -52,3 +52,74 @@ focus; Enter held on a clue; and a double tap whose second half lands on the loc
 - **Nothing says when the browser can't save.** With storage blocked or full, a reload on Old Iron
   went back to Open Meadow and from 100 points to 0. The owner has accepted losing a clue this way.
   Should a player be warned that the whole walk can go?
+
+## 2027-01-09, second review, of commit b0b88c3
+
+The code is as the first review saw it. I played the released site in Chromium, and looked at what
+that review doesn't list: phones on their side, pinching, the gauge, and drags that lose their end.
+Touch and screen sizes were emulated. No real phone, other browser or screen reader was tried.
+
+These were all right: 300 whole walks against my own fit to the labels, for the wind, the first
+hidden turbine, the points and the summary; Back to a page that isn't cached; a fragment in the
+address; sorting the arrivals; the help or the right button in the middle of a drag; dark mode; and
+overflow with larger text. No press on those walks took over 40 ms. The gauge's pulls were within 4°
+of mine on all but six of their 1,500 farms. I worked out the worst shape's pull again from the true
+wind, and the gauge was right, so I put those down to the rounding of the starts.
+
+### Bugs
+
+**1. A player who zooms in on the hill is trapped there when the gust ends.**
+- Input: a touch screen of 390 by 664, walk 7, Open Meadow. Tap "Let the wind come". While the gust
+  plays, spread two fingers on the hill until it fills the screen, at about 2.6 times. When the gust
+  has ended, pinch to zoom out, or swipe to reach the panel.
+- Right answer: the page zooms out or scrolls, as it did a moment before. The player has to reach
+  "Lock in the arrow" to go on.
+- What it did: the pinch and the swipes drew arrows, and the view never moved. Swipes from all four
+  edges, a double tap and a reload all left it there, with no control in sight. The same happens at
+  844 by 340, at 2.5 times, where the starts are small enough to invite a zoom.
+- With no zoom, trying to zoom in after the gust replaces the arrow: 252° became 90°.
+
+**2. On a small phone held sideways, most of the farm is out of view, and the hill blocks scrolling.**
+- Input: a touch screen of 568 by 320, walk 7, Open Meadow. Tap "Let the wind come", and watch. Then
+  try to scroll down to "Lock in the arrow".
+- Right answer: every start can be seen, since the game is watching their order, and the panel can be
+  reached. At 640 by 320 the whole hill fits, with the panel beside it.
+- What it did: the hill was 454 pixels high. Only the starts of turbines 1, 5 and 7 of the eight
+  could be read. After the gust, only a swipe from the header scrolled. A slow one went 33 pixels,
+  and a flick stopped at 105 to 145, where the hill fills the screen and every swipe draws an arrow.
+  A reload doesn't help. Only a much harder flick, or turning the phone upright, got to the panel.
+  The hill is taller than the screen at 598 by 300 and 639 by 320 too.
+
+**3. On a phone, a double tap on "Show arrivals on the hill" changes the pick.** It's like the first
+review's bug 1, on another control.
+- Input: a touch screen of 390 by 664, walk 7, Old Iron. Set 14°, take the first clue, lock, and pick
+  C, which is right. Scroll to the bottom, and tap the switch itself twice, 0.1 s apart.
+- Right answer: C is still picked. The ticket says that using a switch is no move.
+- What it did: A was picked.
+- A double tap can move the clock too. At 375 by 553, at the bottom of the page on walk 5, one on
+  "Let the wind come" skipped to 1.4 s and paused there, so the first starts were never watched.
+
+**4. If the page is left in the middle of a drag, the arrow then follows a mouse that isn't pressed.**
+- Input: a mouse, at 1280 by 800, walk 7, Open Meadow, opened from another page. Drag on the hill from
+  (300, 400) to (600, 302), which reads 252°. Go Back before letting go, let go, and go Forward. Move
+  the mouse to (300, 600), press Ctrl+Z, and then move to "Lock in the arrow" and click it.
+- Right answer: the arrow doesn't turn while no button is down, and Undo works, since no drag is under
+  way.
+- What it did: the arrow turned to 0° as the mouse moved, and Ctrl+Z did nothing. It went on turning
+  on the way to the button, and 278° was locked for good.
+
+### Known gaps, for the owner to decide
+
+- **The letters don't pick while the list of turbines has the focus,** as it does after laying the
+  edge with it. On walk 7, lock 252°, pick A, use the list, and press B. The list shows B, but A stays
+  picked, and the reveal gives 70. `P` and `?` do nothing there either, though the help lists them.
+- **A short slide of the edge is a pick, even with a mouse.** On walk 7, lock 252°, pick B, and drag
+  25 pixels from A's letter at 1280 by 800. The edge stays, and A is picked. At 2560 by 1440, so does
+  a drag of 50. Should a mouse have as much room to wobble as a finger?
+- **The sentence under the gauge ignores the delays.** On The Liar's Spur of walk 6338, the shape
+  pulls +55° and the delays −104°. An arrow of 164° follows the early starts to the late ones exactly,
+  and is told "You leaned the other way". The bars are right.
+- **With forced colors, as in Windows' high contrast,** the gauge's bars and the colors in the replay's
+  key vanish, so nothing says which of the three arrows is which.
+- **"Take a new walk" replaces the finished one in the history.** Back doesn't return to its summary.
+  The answers are kept, but only a player who knows the walk's number can get to them.
