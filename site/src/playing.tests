@@ -1,5 +1,5 @@
 // Steps and readings that the page tests share.
-import test_tabs { BrowserTab, css, open_tab, wait }
+import test_tabs { BrowserTab, css, open_blank_tab, open_tab, wait }
 import ./rules/hillsides { Hillside }
 
 // Most tests begin on the meadow of walk 7. Its wind is from 252°, and takes 8.941 ms for each unit
@@ -151,4 +151,34 @@ pub fn play_hillsides(tab: BrowserTab, from: Int, to: Int) {
     skip_gust(tab)
     answer(tab, answers[i].0, answers[i].1)
   }
+}
+
+// A touch screen of this size, on the calm of the walk's first hillside.
+pub fn open_phone(number: Int, width: Int, height: Int) -> BrowserTab {
+  tab = open_blank_tab()
+  tab.add_touch_screen()
+  tab.resize(width, height)
+  tab.set_frame_rate(20)
+  tab.visit("/?walk={number}")
+  tab
+}
+
+// A point on the screen.
+pub type Pixel = (F64, F64)
+
+pub fn middle_of(tab: BrowserTab, target: Str) -> Pixel {
+  box = tab.bounding_box(target)
+  (box.x + box.width / 2.0, box.y + box.height / 2.0)
+}
+
+// How far down the page has been scrolled.
+pub fn scrolled(tab: BrowserTab) -> F64 { -tab.bounding_box(css(".game")).y }
+
+pub fn touch_at(tab: BrowserTab, at: Pixel) {
+  tab.finger_down(css(".game"), at.0, at.1 + scrolled(tab))
+}
+
+pub fn tap_at(tab: BrowserTab, at: Pixel) {
+  touch_at(tab, at)
+  tab.finger_up()
 }
