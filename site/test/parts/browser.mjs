@@ -90,8 +90,8 @@ async function playWalk(look, stages) {
   return looks;
 }
 
-// Plays each walk, and calls `look` in the page at each stage. It may use nothing from outside itself.
-export async function lookAtWalks(numbers, look, stages = everyStage) {
+// Calls `use` with a function that opens a blank tab, in a browser that lasts until it returns.
+export async function withBrowser(use) {
   const server = createServer(serveFile).listen(0, "127.0.0.1");
   await once(server, "listening");
   const profile = mkdtempSync(join(tmpdir(), "gust-"));
@@ -107,34 +107,60 @@ export async function lookAtWalks(numbers, look, stages = everyStage) {
 
   // If Chromium goes, so does the server, and node then fails on the command that got no reply.
   const closed = once(chromium, "close").finally(() => server.close());
-  const { send, heard } = connect(chromium);
+  const browser = connect(chromium);
   try {
-    const looks = [];
-    for (const number of numbers) {
-      const { targetId } = await send("Target.createTarget", { url: "about:blank" });
-      const { sessionId } = await send("Target.attachToTarget", { targetId, flatten: true });
-      const features = [{ name: "prefers-reduced-motion", value: "no-preference" }];
-      await send("Emulation.setEmulatedMedia", { features }, sessionId);
-      const url = `http://127.0.0.1:${server.address().port}/?walk=${number}`;
-      await send("Page.enable", {}, sessionId);
-      const loaded = heard("Page.loadEventFired");
-      await send("Page.navigate", { url }, sessionId);
-      await loaded;
-      const expression = `(${playWalk})(${look}, ${JSON.stringify(stages)})`;
-      const call = { expression, awaitPromise: true, returnByValue: true };
-      const { result, exceptionDetails } = await send("Runtime.evaluate", call, sessionId);
-      if (exceptionDetails) throw new Error(`walk ${number}: ${result.description}`);
-      for (const it of result.value) {
-        looks.push({ ...it, where: `walk ${number}, hillside ${it.hillside}, ${it.stage}` });
-      }
-
-      await send("Target.closeTarget", { targetId });
-    }
-
-    return looks;
+    return await use(() => openTab(browser, `http://127.0.0.1:${server.address().port}`));
   } finally {
-    send("Browser.close");
+    browser.send("Browser.close");
     await closed;
     rmSync(profile, { recursive: true, force: true, maxRetries: 5 });
   }
+}
+
+async function openTab(browser, origin) {
+  const { targetId } = await browser.send("Target.createTarget", { url: "about:blank" });
+  const { sessionId } = await browser.send("Target.attachToTarget", { targetId, flatten: true });
+  const send = (method, params) => browser.send(method, params, sessionId);
+  await send("Page.enable");
+
+  const visit = async (path) => {
+    const loaded = browser.heard("Page.loadEventFired");
+    await send("Page.navigate", { url: origin + path });
+    await loaded;
+  };
+
+  // Calls a function in the page. It may use nothing from outside itself but its arguments.
+  const run = async (code, ...values) => {
+    const written = values.map((it) => (typeof it === "function" ? it : JSON.stringify(it)));
+    const call = { expression: `(${code})(${written})`, awaitPromise: true, returnByValue: true };
+    const { result, exceptionDetails } = await send("Runtime.evaluate", call);
+    if (exceptionDetails) throw new Error(result.description);
+    return result.value;
+  };
+
+  return { send, visit, run, heard: browser.heard, close: () => browser.send("Target.closeTarget", { targetId }) };
+}
+
+// Plays each walk, and calls `look` in the page at each stage. It may use nothing from outside itself.
+export function lookAtWalks(numbers, look, stages = everyStage) {
+  return withBrowser(async (openTab) => {
+    const looks = [];
+    for (const number of numbers) {
+      const tab = await openTab();
+      const features = [{ name: "prefers-reduced-motion", value: "no-preference" }];
+      await tab.send("Emulation.setEmulatedMedia", { features });
+      await tab.visit(`/?walk=${number}`);
+      const found = await tab.run(playWalk, look, stages).catch((error) => {
+        throw new Error(`walk ${number}: ${error.message}`);
+      });
+
+      for (const it of found) {
+        looks.push({ ...it, where: `walk ${number}, hillside ${it.hillside}, ${it.stage}` });
+      }
+
+      await tab.close();
+    }
+
+    return looks;
+  });
 }
