@@ -1,8 +1,8 @@
 // The rest of a double tap or click works nothing that the first half has brought under it.
-import test_tabs { BrowserTab, css, wait }
+import test_tabs { BoundingBox, BrowserTab, css, role, wait }
 import ./playing {
-  answer, lock, middle_of, open_phone, pick_and_reveal, picked, reach_question, reading, set_arrows,
-  skip_gust, take_clues, tap_at, turning_count,
+  answer, lock, middle_of, open_phone, open_question, pick_and_reveal, picked, reach_question,
+  reading, set_arrows, skip_gust, take_clues, tap_at, turning_count,
 }
 
 with test_tabs
@@ -55,4 +55,57 @@ test "on a small phone, double taps neither pause the gust nor change the pick" 
   tab.click("Turbine C")
   double_tap_at_bottom(tab, "Watch again")
   expect picked(tab) == ["C"]
+}
+
+fn all_on_show(tab: BrowserTab) -> List<Text> { [tab.screen()] + tab.texts(css("select:focus")) }
+
+test "a double click that closes the help works nothing behind it" {
+  set_time_limit(120s)
+  tab = open_question(7, :meadow)
+  set_arrows(tab, [252])
+  behind = each("Time", "Wind from", "Lay the edge on turbine", "Turn clockwise")
+  (shown, box) = (all_on_show(tab), tab.bounding_box(behind))
+  tab.press("?")
+  var (x, y) = middle_of(tab, behind)
+  if behind == "Time" {
+    tab.scroll_by(role(:dialog), 0.0, 2000.0)
+    (x, y) = middle_of(tab, "Back to the hill")
+  }
+
+  expect box.overlaps(BoundingBox { x, y, width: 1.0, height: 1.0 })
+  dialog = tab.bounding_box(role(:dialog))
+  tab.point_at(role(:dialog), x - dialog.x, y - dialog.y)
+  for _ in 0..2 {
+    tab.pointer_down()
+    tab.pointer_up()
+  }
+
+  expect all_on_show(tab) == shown
+}
+
+test "a quick tap somewhere else counts, and so does a later one on the same spot" {
+  set_time_limit(120s)
+  tab = open_phone(7, 390, 844)
+  skip_gust(tab)
+  set_arrows(tab, [252])
+  tab.scroll_by(css("h2"), 0.0, 2000.0)
+  spot = middle_of(tab, "Watch again")
+  tap_at(tab, spot)
+  if each(true, false) {
+    tap_at(tab, (spot.0 + 100.0, spot.1))
+  } else {
+    wait(600ms)
+    tap_at(tab, spot)
+  }
+
+  expect reading(tab) != "From the west, 252°"
+}
+
+test "two quick taps on a turning button count as two" {
+  set_time_limit(120s)
+  tab = open_phone(7, 390, 844)
+  skip_gust(tab)
+  set_arrows(tab, [252])
+  double_tap_at_bottom(tab, "Turn clockwise")
+  expect reading(tab) == "From the west, 254°"
 }

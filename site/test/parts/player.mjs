@@ -1,0 +1,167 @@
+// Plays with real fingers and a real mouse, for what a page test can't do: a zoom that lasts, a
+// release outside the window, and a page that Back really wakes. Points are [x, y] on the screen.
+import { setTimeout as sleep } from "node:timers/promises";
+import { withBrowser } from "./browser.mjs";
+
+// This runs in the page. It waits for the control or the element with this label, text or selector.
+async function find(name) {
+  for (let tries = 0; tries < 3000; tries++) {
+    const isNamed = (it) => (it.ariaLabel ?? it.textContent.trim()) === name;
+    const found = /^[#.[]/.test(name)
+      ? document.querySelector(name)
+      : [...document.querySelectorAll("button, input")].find(isNamed);
+    if (found) return found;
+    await new Promise((resolve) => setTimeout(resolve, 10));
+  }
+  throw new Error(`never saw ${name}`);
+}
+
+const between = (from, to, share) => from.map((start, axis) => start + (to[axis] - start) * share);
+
+class Player {
+  constructor(tab) {
+    this.tab = tab;
+  }
+
+  // Calls `use` in the page, with the element that has this name.
+  on(name, use, value = null) {
+    return this.tab.run(async (find, name, use, value) => use(await find(name), value), find, name, use, value);
+  }
+
+  settle() {
+    return this.tab.run(() => new Promise((done) => requestAnimationFrame(() => requestAnimationFrame(done))));
+  }
+
+  resize({ width, height, isPhone }) {
+    return this.tab.send("Emulation.setDeviceMetricsOverride", { width, height, deviceScaleFactor: 1, mobile: isPhone });
+  }
+
+  async scrollTo(y) {
+    await this.tab.run((y) => scrollTo(0, y), y);
+    await this.settle();
+  }
+
+  // These set the scene, with no pointer.
+  async press(...names) {
+    for (const name of names) await this.on(name, (it) => it.click());
+  }
+
+  async slide(name, value) {
+    await this.on(name, (it, value) => {
+      it.value = value;
+      it.dispatchEvent(new Event("input", { bubbles: true }));
+    }, value);
+  }
+
+  async skipGust() {
+    await this.press("Let the wind come");
+    await this.slide("Time", 9999);
+  }
+
+  // The stages before the summary are those of Old Iron, whose first clue has a switch.
+  async reach(stage) {
+    for (let hillside = 1; hillside <= 5; hillside++) {
+      const isThere = (name) => hillside === 2 && stage === name;
+      if (isThere("calm")) return;
+      await this.skipGust();
+      await this.slide("Wind from", 14);
+      if (hillside === 2) await this.press("Take a clue");
+      if (isThere("aiming")) return;
+      await this.press("Lock in the arrow", "Turbine C");
+      if (isThere("picking")) return;
+      await this.press("Reveal the front");
+      if (isThere("replay")) return;
+      await this.press(hillside < 5 ? "Next hillside" : "See how you did");
+    }
+  }
+
+  reading() {
+    return this.on(".reading", (it) => it.textContent);
+  }
+
+  picked() {
+    return this.tab.run(() => document.querySelector(".picked .letter")?.textContent ?? null);
+  }
+
+  canUndo() {
+    return this.on("Undo", (it) => !it.disabled);
+  }
+
+  // All that the page shows of an answer: the bearing, the arrow's place and length, and the pick.
+  answer() {
+    return this.tab.run(() => [
+      ...[...document.querySelectorAll(".reading, .picked .letter")].map((it) => it.textContent),
+      ...[...document.querySelectorAll(".sketch, .sketch .arrow")].map((it) => it.getAttribute("transform")),
+    ]);
+  }
+
+  zoom() {
+    return this.tab.run(() => visualViewport.scale);
+  }
+
+  // The point on the screen that's this share of the way across an element, and down it.
+  pointOn(name, across = 0.5, down = 0.5) {
+    return this.on(name, (it, [across, down]) => {
+      const box = it.getBoundingClientRect(), { offsetLeft, offsetTop, scale } = visualViewport;
+      return [(box.x + box.width * across - offsetLeft) * scale, (box.y + box.height * down - offsetTop) * scale];
+    }, [across, down]);
+  }
+
+  // A finger is known by its place in `points`. Chromium wants them in the zoomed page's pixels.
+  async touch(type, points = []) {
+    const zoom = await this.zoom();
+    const touchPoints = points.flatMap((it, id) => (it ? [{ id, x: it[0] / zoom, y: it[1] / zoom }] : []));
+    await this.tab.send("Input.dispatchTouchEvent", { type, touchPoints });
+    await this.settle();
+  }
+
+  async moveFingers(from, to, steps = 10) {
+    for (let step = 1; step <= steps; step++) {
+      await this.touch("touchMove", from.map((it, id) => it && between(it, to[id], step / steps)));
+    }
+  }
+
+  // The fingers rest before they lift, so that the page doesn't go on scrolling.
+  async swipe(from, to) {
+    for (let count = 1; count <= from.length; count++) await this.touch("touchStart", from.slice(0, count));
+    await this.moveFingers(from, to);
+    await sleep(100);
+    await this.touch("touchEnd");
+  }
+
+  // Two fingers go from one distance apart to another, on each side of a point.
+  pinch([x, y], from, to) {
+    const apart = (gap) => [[x - gap / 2, y], [x + gap / 2, y]];
+    return this.swipe(apart(from), apart(to));
+  }
+
+  async tap(point) {
+    await this.touch("touchStart", [point]);
+    await this.touch("touchEnd");
+  }
+}
+
+export const phone = (width, height) => ({ width, height, isPhone: true });
+
+// Gives `use` a function that takes steps in a new tab, on the calm of walk 7. If they fail, so does
+// the script, once it has tried the rest.
+export function withPlayers(use) {
+  return withBrowser((openTab) => use(async (title, screen, steps) => {
+    const player = new Player(await openTab());
+    await player.resize(screen);
+    await player.tab.send("Emulation.setTouchEmulationEnabled", { enabled: screen.isPhone, maxTouchPoints: 5 });
+
+    // Still rotors are much quicker to draw.
+    const features = [{ name: "prefers-reduced-motion", value: "reduce" }];
+    await player.tab.send("Emulation.setEmulatedMedia", { features });
+    await player.tab.visit("/?walk=7");
+    try {
+      return await steps(player);
+    } catch (error) {
+      console.error(`${title}: ${error.message}`);
+      process.exitCode = 1;
+    } finally {
+      await player.tab.close();
+    }
+  }));
+}
