@@ -59,6 +59,12 @@ like any other half-made answer. There's no redo, and no limit to the moves.
 - A reload or another hillside forgets the moves. So does a page that Back wakes, if the tab has
   saved anything since.
 
+## Fingers, the mouse and small screens
+
+- **A double tap or click works only the control that it began on.** If that scrolls the page or
+  closes the help, whatever comes under the finger ignores a press for half a second, within 30
+  pixels of the first. Two quick taps on one control, such as Undo, count as two.
+
 ## What can be guessed without the starts
 
 The game is about reading the starts, so the farm's place mustn't tell the wind. An arrow from the

@@ -24,5 +24,4 @@ main { display: grid; grid-template: minmax(0, 1fr) / minmax(0, 1fr) clamp(21rem
   .progress { display: none }
   main { display: block }
   .stage { grid-template-rows: 80vw auto }
-  .just-scrolled :global(:is([type="range"], select)) { pointer-events: none }
 }

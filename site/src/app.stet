@@ -1,10 +1,10 @@
 import icons { Icon }
 import widgets/shortcuts
 import widgets/toasts
+import ./double_press
 import ./game
 import ./help
 import ./moving
-import ./panel/clues
 import ./panel/panel { Panel }
 import ./rules/hillsides { Hillside }
 import ./scene/scene { Scene }
@@ -50,12 +50,13 @@ view Page() {
         <Icon name={icons.circle_question_mark}/>
       </button>
     </header>
-    <main class.just-scrolled={clues.wait_out_double_press.running}>
+    <main>
       <div class="stage"><Scene/><Timeline/></div>
       <Panel/>
     </main>
     if @shows_help { <help.Help on.close={@shows_help = false}/> }
     <toasts.ToastList/>
+    <double_press.Guard/>
   </div>
 }
 

@@ -3,7 +3,6 @@ import fields
 import extra/data_table
 import ../game
 import ../words
-import ./clues
 
 data Row { number: Int, start: Int, delay: Int, arrival: Int }
 Row is fields.Fields
@@ -30,7 +29,6 @@ pub view Arrivals() {
       type="checkbox"
       role="switch"
       checked={game.shows_arrivals}
-      on.click={clues.wait_out_double_press()}
       on.change={game.show_arrivals(checked)}
     />
     "Show arrivals on the hill"

@@ -19,17 +19,7 @@ pub view Clues() {
 }
 
 fn buy(clue: Clue, event: PointerEvent) {
-  if event.click_count == 1 { wait_out_double_press() }
   if event.click_count < 2 { game.take_clue(clue) }
-}
-
-// On a phone, a clue or its switch scrolls the page, which may put a slider under the rest of a
-// double press. Stet drops such a click, but a slider moves as soon as it's touched. So the sliders
-// ignore the pointer while this runs.
-pub action wait_out_double_press() {
-  restart if running
-
-  await sleep(500ms)
 }
 
 view Offer(clue: Clue) {
