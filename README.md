@@ -64,6 +64,8 @@ like any other half-made answer. There's no redo, and no limit to the moves.
 - **A double tap or click works only the control that it began on.** If that scrolls the page or
   closes the help, whatever comes under the finger ignores a press for half a second, within 30
   pixels of the first. Two quick taps on one control, such as Undo, count as two.
+- **Two fingers on the hill zoom the page,** at every stage. They put back whatever the first had
+  done, and are no move. One finger draws, slides the edge and picks, zoomed or not.
 
 ## What can be guessed without the starts
 

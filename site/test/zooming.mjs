@@ -17,6 +17,13 @@ const twoFingers = {
     await player.moveFingers([[170, 210], [220, 210]], [[30, 210], [360, 210]]);
     await player.touch("touchEnd");
   },
+  async "spread after the first has drawn, with the second on the panel"(player, first) {
+    await player.touch("touchStart", [first]);
+    await player.moveFingers([first], [[170, 330]]);
+    await player.touch("touchStart", [[170, 330], [170, 440]]);
+    await player.moveFingers([[170, 330], [170, 440]], [[170, 100], [170, 600]]);
+    await player.touch("touchEnd");
+  },
   async "tap"(player, first) {
     await player.touch("touchStart", [first]);
     await player.touch("touchStart", [first, middle]);
@@ -73,7 +80,7 @@ await withPlayers(async (play) => {
         await use(player, stage === "picking" ? await player.pointOn(".badge") : [70, 300]);
         assert.equal((await player.zoom()) > 1.2, way.startsWith("spread"), "the zoom is wrong");
         assert.deepEqual(await player.answer(), answer);
-        await pinchOut(player);
+        for (let pinches = 0; pinches < 2 && (await player.zoom()) > 1; pinches++) await pinchOut(player);
         assert.equal(await player.zoom(), 1);
         assert.deepEqual(await player.answer(), answer);
         if (!isAnswering) return;

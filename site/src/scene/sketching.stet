@@ -1,4 +1,5 @@
 // The pointer's part in an answer.
+import browser
 import ../game
 import ../moving
 import ../rules/compass { Bearing }
@@ -27,11 +28,22 @@ var under_pointer: Pick? = none
 
 pub fn touch(pick: Pick) { @under_pointer = pick }
 
+// The browser calls a finger primary if no other was on the screen as it came down.
+fn is_extra_finger(event: PointerEvent) -> Bool {
+  event.touch and browser.event_of(event.handle)?.as<browser.PointerEvent>()?.is_primary == false
+}
+
 pub fn press(event: PointerEvent) {
   touched = @under_pointer.take()
   if not game.is_answering or event.button != 0 { return }
 
-  // A second finger is ignored, but the same pointer can't be down twice, so its release was lost.
+  // Two fingers zoom the page, so whatever the first has done is put back.
+  if is_extra_finger(event) {
+    cancel()
+    return
+  }
+
+  // Any other pointer is ignored, but the same one can't be down twice, so its release was lost.
   if @gesture is some(gesture) and gesture.stroke.pointer != event.id { return }
   moving.begin_drag(event)
   stroke = Stroke { pointer: event.id, from: point_of(event), to: point_of(event), touched }
@@ -81,6 +93,16 @@ pub fn lay_on(spot: Spot?) {
 }
 
 pub fn put_back(place: Placement) { @placement = place }
+
+// A second finger can zoom the page from off the hill too, where `press` doesn't hear it.
+task cancel_at_zoom {
+  run while @gesture is not none
+
+  viewport = window.visual_viewport else return
+  scale = viewport.scale
+  while viewport.scale == scale { _ = await viewport.next_resize() }
+  cancel()
+}
 
 // A stroke belongs to one step of an answer, and the arrow's place to the whole of it.
 task forget_stroke {

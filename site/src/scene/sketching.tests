@@ -117,21 +117,26 @@ test "Escape in the middle of a drag puts the old arrow back" {
     and tab.attribute(css(".sketch"), "transform") == before
 }
 
-test "a second finger is ignored, and a touch that's interrupted draws nothing" {
+test "a second finger ends the stroke, and a touch that's interrupted draws nothing" {
   tab = open_blank_tab()
   tab.add_touch_screen()
   tab.set_frame_rate(20)
   tab.visit("/?walk=7")
   watch(tab)
   tab.finger_down(css("#farm"), 300.0, 300.0)
-  tab.finger_down(css("#farm"), 100.0, 100.0, finger: 2)
-  tab.finger_move(css("#farm"), 100.0, 300.0, finger: 2)
-  tab.finger_up(finger: 2)
-  expect reading(tab) == "No arrow yet"
   tab.finger_move(css("#farm"), 100.0, 300.0)
   expect reading(tab) == "From the east, 90°"
-  tab.cancel_touch()
-  expect reading(tab) == "No arrow yet"
+  if each(true, false) {
+    tab.finger_down(css("#farm"), 100.0, 100.0, finger: 2)
+    expect reading(tab) == "No arrow yet"
+    tab.finger_up(finger: 2)
+    tab.finger_move(css("#farm"), 100.0, 500.0)
+    tab.finger_up()
+  } else {
+    tab.cancel_touch()
+  }
+
+  expect reading(tab) == "No arrow yet" and tab.is_disabled("Undo")
 }
 
 // The turbines in view run from 191 to 701 across, and from 198 to 633 down.

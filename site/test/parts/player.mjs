@@ -112,7 +112,7 @@ class Player {
     const zoom = await this.zoom();
     const touchPoints = points.flatMap((it, id) => (it ? [{ id, x: it[0] / zoom, y: it[1] / zoom }] : []));
     await this.tab.send("Input.dispatchTouchEvent", { type, touchPoints });
-    await this.settle();
+    if (type !== "touchMove") await this.settle();
   }
 
   async moveFingers(from, to, steps = 10) {
