@@ -41,7 +41,7 @@ async function tapTwice(player, spot) {
   const shown = await player.tab.run(readPage);
   await player.tap(spot);
   if (performance.now() - start > 450) return false;
-  assert.equal(await player.tab.run(() => scrollY), 0, "the first tap missed");
+  assert.equal(await player.scrolled(), 0, "the first tap missed");
   assert.deepEqual(await player.tab.run(readPage), shown);
   return true;
 }

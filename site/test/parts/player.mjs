@@ -95,6 +95,10 @@ class Player {
     ]);
   }
 
+  scrolled() {
+    return this.tab.run(() => scrollY);
+  }
+
   zoom() {
     return this.tab.run(() => visualViewport.scale);
   }
