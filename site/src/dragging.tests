@@ -179,9 +179,29 @@ test "a drag that's let go while the help is open is one move" {
   expect reading(tab) == "From the west, 252°"
 }
 
+test "a drag that Escape interrupts is put back, and the rest of it does nothing" {
+  set_time_limit(120s)
+  tab = open_question(7, :meadow)
+  has_arrow = each(true, false)
+  if has_arrow { set_arrows(tab, [252]) }
+  before = (reading(tab), tab.value("Wind from"))
+  slide_through(tab, "Wind from", [90, 180])
+  tab.press("escape")
+  (x, y) = notch_of(tab, "Wind from", 200)
+  tab.point_at("Wind from", x, y)
+  tab.pointer_up()
+  expect (reading(tab), tab.value("Wind from")) == before and tab.is_enabled("Undo") == has_arrow
+
+  // The slider still has the focus.
+  tab.press("right")
+  expect tab.value("Wind from") == if has_arrow { "253" } else { "0" }
+  tab.reload()
+  expect tab.value("Wind from") == if has_arrow { "253" } else { "0" }
+}
+
 type Touch = hill | slider | both | interrupted_slider
 
-test "a finger's drag is one move, even with a second, and an interrupted one on the hill is none" {
+test "a finger's drag is one move, even with a second, and an interrupted one is none" {
   set_time_limit(120s)
   tab = open_blank_tab()
   tab.add_touch_screen()
@@ -199,6 +219,7 @@ test "a finger's drag is one move, even with a second, and an interrupted one on
     (x, y) = notch_of(tab, "Wind from", 90)
     tab.finger_down("Wind from", x, y)
     tab.finger_move("Wind from", x + 60.0, y)
+    expect reading(tab) != "From the west, 252°"
     if touch == :interrupted_slider { tab.cancel_touch() } else { tab.finger_up() }
   }
 
@@ -207,11 +228,11 @@ test "a finger's drag is one move, even with a second, and an interrupted one on
     tab.finger_up(finger: 2)
   }
 
-  expect reading(tab) != "From the west, 252°"
+  expect (reading(tab) == "From the west, 252°") == (touch == :interrupted_slider)
   tab.finger_down(css("#farm"), 300.0, 300.0)
   tab.finger_move(css("#farm"), 100.0, 300.0)
   tab.cancel_touch()
-  tab.tap("Undo")
+  if touch != :interrupted_slider { tab.tap("Undo") }
   expect reading(tab) == "From the west, 252°"
   tab.tap("Undo")
   expect reading(tab) == "No arrow yet"
