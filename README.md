@@ -54,8 +54,8 @@ like any other half-made answer. There's no redo, and no limit to the moves.
 - **A clue stays taken and paid for.** Undo passes over it, as it does the clock and the switches.
 - It does nothing while the help is open, or the hill or either slider is being dragged.
 - A pick in the middle of a drag is a move of its own, but whatever is done to the arrow then is
-  part of the drag. An interrupted drag of the slider leaves the arrow where it got to, and so is a
-  move.
+  part of the drag. A drag on the hill or the arrow's slider that's interrupted, as by Escape or an
+  incoming call, is put back, and is no move.
 - A reload or another hillside forgets the moves. So does a page that Back wakes, if the tab has
   saved anything since.
 
@@ -66,6 +66,9 @@ like any other half-made answer. There's no redo, and no limit to the moves.
   pixels of the first. Two quick taps on one control, such as Undo, count as two.
 - **Two fingers on the hill zoom the page,** at every stage. They put back whatever the first had
   done, and are no move. One finger draws, slides the edge and picks, zoomed or not.
+- **A swipe that starts on a slider either scrolls or slides.** It slides if it sets off more across
+  than up or down, and a tap moves the slider as the finger lifts. A slider takes one finger alone,
+  so a pinch that has a finger on one does nothing.
 
 ## What can be guessed without the starts
 

@@ -35,6 +35,7 @@ view Page() {
   <div
     class="game"
     on.keydown={press_key(event)}
+    on.pointerdown={sketching.cancel_if_pinching(event)}
     on.pointerup={moving.end_drag(event.id)}
     on.pointercancel={moving.end_drag(event.id)}
   >

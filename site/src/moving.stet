@@ -1,4 +1,5 @@
 // What counts as one move, and Undo.
+import browser
 import ./game
 import ./rules/moves { Attempt }
 import ./rules/score { Pick }
@@ -25,6 +26,11 @@ pub fn make(change: fn()) {
 
 pub fn choose(pick: Pick) { make(() => game.choose(pick)) }
 
+// The browser calls a finger primary if no other was on the screen as it came down.
+pub fn is_extra_finger(event: PointerEvent) -> Bool {
+  event.touch and browser.event_of(event.handle)?.as<browser.PointerEvent>()?.is_primary == false
+}
+
 pub fn begin_drag(event: PointerEvent) {
   if event.button != 0 { return }
 
@@ -32,6 +38,8 @@ pub fn begin_drag(event: PointerEvent) {
   end_drag(event.id)
   @drag = Drag { pointers: (@drag?.pointers else []) + [event.id], start: settled() }
 }
+
+pub fn is_dragging(pointer: Int) -> Bool { @drag is some(held) and held.pointers.has(pointer) }
 
 pub fn end_drag(pointer: Int) {
   held = @drag else return

@@ -6,7 +6,7 @@
 /* The slider overhangs the track by half a thumb, so that the thumb lines up with the marks. */
 .track { position: relative; flex: 1; height: 3.6rem; margin-inline: 0.4rem }
 
-input {
+.track :global(input) {
   position: absolute;
   inset: 0 -8px;
   width: calc(100% + 16px);

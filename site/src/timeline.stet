@@ -1,9 +1,9 @@
 // The clock under the hillside, which can be paused and dragged, with a mark for each start.
 import icons { Icon }
 import ./game
-import ./moving
 import ./rules/score { Pick }
 import ./rules/starts { nearest_tenth, tenth }
+import ./slider { Slider }
 import ./words
 
 // The slider counts in tenths of a second, from the first start.
@@ -35,16 +35,14 @@ pub view Timeline() {
         }
       }
       if game.round.is_revealed() { <HiddenMarks/> }
-      <input
-        type="range"
+      <Slider
         aria-label="Time"
         aria-valuetext="{words.tenths(game.now)} seconds"
         min={@earliest}
         max={@latest}
         disabled={@is_still}
-        value={nearest_tenth(game.now)}
-        on.pointerdown={moving.begin_drag(event)}
-        on.input={slide_to(value)}
+        notch={nearest_tenth(game.now)}
+        on.slide={slide_to(value)}
       />
     </div>
     <p class="clock">

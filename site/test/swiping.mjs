@@ -64,4 +64,14 @@ await withPlayers(async (play) => {
     await player.swipe([[x, y]], [[x, y - 60]]);
     assert.equal(await player.on(".timeline button", (it) => it.ariaLabel), "Pause");
   });
+
+  await play("a pinch with either finger on the slider is no move", phone(390, 800), async (player) => {
+    await player.skipGust();
+    const from = [[150, 635], [150, 300]], to = [[230, 700], [100, 100]];
+    for (const order of [[0, 1], [1, 0]]) {
+      await player.swipe(order.map((id) => from[id]), order.map((id) => to[id]));
+      assert.equal(await player.reading(), "No arrow yet");
+      assert.equal(await player.canUndo(), false);
+    }
+  });
 });

@@ -16,7 +16,7 @@ h3::before {
 .step .reading { font: 600 1.25rem var(--font-heading) }
 .done .reading { color: var(--yours-text) }
 .dial { display: flex; align-items: center; gap: 0.6rem }
-.dial input { flex: 1; min-width: 0 }
+.dial :global(input) { flex: 1; min-width: 0 }
 .edge-place { display: flex; align-items: center; justify-content: space-between; gap: 0.6rem; font-size: 0.9rem }
 .edge-place select { width: auto }
 .choices { display: flex; gap: 0.5rem }

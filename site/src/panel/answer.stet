@@ -6,6 +6,7 @@ import ../rules/compass { Bearing, Turn }
 import ../rules/ground { Spot }
 import ../rules/score { Pick }
 import ../scene/sketching
+import ../slider { Slider }
 import ../words
 import ./clues { Clues }
 
@@ -70,16 +71,15 @@ view Direction() {
       >
         <Icon name={icons.rotate_ccw}/>
       </button>
-      <input
-        type="range"
+      <Slider
         aria-label="Wind from"
         aria-valuetext={@arrow.map(bearing => words.wind(bearing)) else "not drawn"}
         min={if @arrow is none { undrawn } else { 0 }}
         max="359"
         disabled={@is_locked}
-        value={@arrow else undrawn}
-        on.pointerdown={moving.begin_drag(event)}
-        on.input={aim(Bearing.of(value))}
+        notch={@arrow else undrawn}
+        puts_back
+        on.slide={aim(Bearing.of(value))}
       />
       <button class="icon" aria-label="Turn clockwise" disabled={@is_locked} on.click={nudge(1)}>
         <Icon name={icons.rotate_cw}/>

@@ -28,17 +28,12 @@ var under_pointer: Pick? = none
 
 pub fn touch(pick: Pick) { @under_pointer = pick }
 
-// The browser calls a finger primary if no other was on the screen as it came down.
-fn is_extra_finger(event: PointerEvent) -> Bool {
-  event.touch and browser.event_of(event.handle)?.as<browser.PointerEvent>()?.is_primary == false
-}
-
 pub fn press(event: PointerEvent) {
   touched = @under_pointer.take()
   if not game.is_answering or event.button != 0 { return }
 
   // Two fingers zoom the page, so whatever the first has done is put back.
-  if is_extra_finger(event) {
+  if moving.is_extra_finger(event) {
     cancel()
     return
   }
@@ -48,6 +43,12 @@ pub fn press(event: PointerEvent) {
   moving.begin_drag(event)
   stroke = Stroke { pointer: event.id, from: point_of(event), to: point_of(event), touched }
   @gesture = Gesture { stroke, old_arrow: game.round.arrow, old_placement: @placement }
+}
+
+// A finger that lands anywhere before the first has drawn anything is the other half of a pinch.
+// On a slider, it keeps the browser from zooming, so nothing else would end the stroke.
+pub fn cancel_if_pinching(event: PointerEvent) {
+  if @gesture?.stroke.is_drag == false and moving.is_extra_finger(event) { cancel() }
 }
 
 // A drag draws the arrow. Once that's locked, it slides the edge without turning it.
