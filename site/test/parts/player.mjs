@@ -143,6 +143,10 @@ class Player {
     await this.touch("touchStart", [point]);
     await this.touch("touchEnd");
   }
+
+  waitOutDoubleTap() {
+    return sleep(550);
+  }
 }
 
 export const phone = (width, height) => ({ width, height, isPhone: true });
