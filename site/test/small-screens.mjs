@@ -14,7 +14,7 @@ function isInView(element) {
 function swipeToward(element) {
   const { x, y, width, height } = element.getBoundingClientRect();
   const across = Math.min(x + width / 2, innerWidth - 8), isBelow = y + height / 2 > innerHeight / 2;
-  for (let inset = 20; inset < innerHeight - 80; inset += 10) {
+  for (let inset = 30; inset < innerHeight - 80; inset += 10) {
     const down = isBelow ? innerHeight - inset : inset;
     if (document.elementFromPoint(across, down).closest(".drawable")) continue;
     const length = Math.min(Math.abs(y + height / 2 - innerHeight / 2) + 20, innerHeight - inset - 5);
@@ -36,6 +36,18 @@ async function tapOn(player, name) {
   await player.waitOutDoubleTap();
 }
 
+// This runs in the page too, and names each control for the steps above.
+function nameControls() {
+  const controls = (document.querySelector("dialog") ?? document).querySelectorAll("button, input, select");
+  return [...controls].map((control, place) => {
+    control.dataset.name = `${control.ariaLabel ?? control.textContent} ${place}`;
+    return `[data-name="${control.dataset.name}"]`;
+  });
+}
+
+// These are on each side of every size at which the layout changes.
+const widths = [320, 480, 559, 560, 639, 640, 899, 900], heights = [300, 360, 361, 520, 660, 900];
+
 await withPlayers(async (play) => {
   for (const [width, height] of [[568, 320], [598, 300], [639, 320], [320, 300]]) {
     await play(`one finger plays a hillside at ${width} by ${height}`, phone(width, height), async (player) => {
@@ -53,5 +65,36 @@ await withPlayers(async (play) => {
       assert.match(await player.on(".verdict", (it) => it.textContent), /You drew 270°/);
       assert.equal(await player.on(".total", (it) => it.textContent), "70 points");
     });
+  }
+
+  for (const stage of ["calm", "aiming", "picking", "replay", "summary"]) {
+    await play(`${stage}, on every screen`, phone(320, 300), async (player) => {
+      await player.reach(stage);
+      for (const [width, height] of widths.flatMap((width) => heights.map((height) => [width, height]))) {
+        await player.resize(phone(width, height));
+        await player.tab.run(() => scrollTo(0, 0));
+        const size = `${width} by ${height}`;
+        assert.ok(await player.on("#farm", isInView), `the hill doesn't fit ${size}`);
+        const { hill, overflows } = await player.tab.run(() => ({
+          hill: document.querySelector("#farm").getBoundingClientRect().toJSON(),
+          overflows: [...document.querySelectorAll("html, header, #panel")].some((it) => it.scrollWidth > it.clientWidth),
+        }));
+        assert.ok(hill.width >= 250 && hill.height >= 170, `the hill is tiny at ${size}`);
+        assert.ok(height - hill.height >= 100, `the hill leaves no room to swipe at ${size}`);
+        assert.ok(!overflows, `something is cut off at ${size}`);
+      }
+    });
+
+    for (const screen of [phone(320, 300), phone(560, 300)]) {
+      await play(`${stage}, every control at ${screen.width} by 300`, screen, async (player) => {
+        await player.reach(stage);
+        const answer = await player.answer(), names = await player.tab.run(nameControls);
+        for (const name of [...names, names[0]]) await swipeTo(player, name);
+        assert.deepEqual(await player.answer(), answer);
+        if (stage !== "calm") return;
+        await tapOn(player, "How to play");
+        for (const name of await player.tab.run(nameControls)) await swipeTo(player, name);
+      });
+    }
   }
 });
