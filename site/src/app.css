@@ -1,4 +1,4 @@
-.game { display: grid; grid-template-rows: auto minmax(0, 1fr); height: 100dvh; min-height: 20rem }
+.game { display: grid; grid-template-rows: auto minmax(0, 1fr); height: 100dvh; min-height: 300px }
 
 header {
   display: flex;
@@ -19,9 +19,18 @@ main { display: grid; grid-template: minmax(0, 1fr) / minmax(0, 1fr) clamp(21rem
 .stage { display: grid; grid-template-rows: minmax(0, 1fr) auto }
 
 @media (width < 900px) and (orientation: portrait), (width < 640px) {
-  .game { display: block; height: auto }
   h1 { font-size: 1.05rem }
   .progress { display: none }
+}
+
+/* A small phone on its side has the panel beside the hill, as a larger screen does. */
+@media (width < 640px) {
+  main { grid-template-columns: minmax(0, 1fr) 280px }
+}
+
+/* A finger on the hill draws, so the header and the clock have to fit too, for it to scroll by. */
+@media (width < 900px) and (orientation: portrait), (width < 640px) and (height > 360px), (width < 560px) {
+  .game { display: block; height: auto }
   main { display: block }
-  .stage { grid-template-rows: 80vw auto }
+  .stage { grid-template-rows: min(80vw, max(100svh - 6.75rem, 170px)) auto }
 }

@@ -26,7 +26,7 @@ async function swipeTo(player, name) {
   for (let swipes = 0; !(await player.on(name, isInView)); swipes++) {
     const swipe = await player.on(name, swipeToward);
     assert.ok(swipe && swipes < 12, `${name} can't be reached`);
-    await player.swipe([swipe[0]], [swipe[1]]);
+    await player.swipe([swipe[0]], [swipe[1]], 4);
   }
 }
 
@@ -39,7 +39,7 @@ async function tapOn(player, name) {
 // This runs in the page too, and names each control for the steps above.
 function nameControls() {
   const controls = (document.querySelector("dialog") ?? document).querySelectorAll("button, input, select");
-  return [...controls].map((control, place) => {
+  return [...controls].filter((it) => it.checkVisibility()).map((control, place) => {
     control.dataset.name = `${control.ariaLabel ?? control.textContent} ${place}`;
     return `[data-name="${control.dataset.name}"]`;
   });

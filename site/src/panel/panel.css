@@ -26,6 +26,11 @@ p { margin: 0 }
 
 /* On a phone, the button that sets the wind going stays in reach. */
 @media (width < 640px) {
-  .panel { overflow: visible; padding: 1rem }
+  .panel { padding: 1rem }
   .cue { position: sticky; bottom: 0.75rem; box-shadow: 0 0 0 0.75rem var(--paper) }
+}
+
+/* Below the hill, the panel scrolls with the page. */
+@media (width < 640px) and (height > 360px), (width < 560px) {
+  .panel { overflow: visible }
 }

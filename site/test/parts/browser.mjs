@@ -134,7 +134,7 @@ async function openTab(browser, origin) {
     const written = values.map((it) => (typeof it === "function" ? it : JSON.stringify(it)));
     const call = { expression: `(${code})(${written})`, awaitPromise: true, returnByValue: true };
     const { result, exceptionDetails } = await send("Runtime.evaluate", call);
-    if (exceptionDetails) throw new Error(result.description);
+    if (exceptionDetails) throw new Error(result.description ?? exceptionDetails.text);
     return result.value;
   };
 

@@ -126,9 +126,9 @@ class Player {
   }
 
   // The fingers rest before they lift, so that the page doesn't go on scrolling.
-  async swipe(from, to) {
+  async swipe(from, to, steps = 10) {
     for (let count = 1; count <= from.length; count++) await this.touch("touchStart", from.slice(0, count));
-    await this.moveFingers(from, to);
+    await this.moveFingers(from, to, steps);
     await sleep(100);
     await this.touch("touchEnd");
   }
