@@ -144,15 +144,56 @@ class Player {
     await this.touch("touchEnd");
   }
 
+  // `buttons` are those that are down afterward: 1 for the main one, plus 2 for the right.
+  async mouse(type, [x, y], buttons, button = buttons ? "left" : "none") {
+    await this.tab.send("Input.dispatchMouseEvent", { type, x, y, button, buttons, clickCount: 1 });
+    await this.settle();
+  }
+
+  // This leaves the button down.
+  async beginDrag(from, to) {
+    await this.mouse("mouseMoved", from, 0);
+    await this.mouse("mousePressed", from, 1);
+    for (const share of [0.5, 1]) await this.mouse("mouseMoved", between(from, to, share), 1);
+  }
+
+  letGo(point) {
+    return this.mouse("mouseReleased", point, 0, "left");
+  }
+
+  async pressCtrlZ() {
+    const key = { key: "z", code: "KeyZ", windowsVirtualKeyCode: 90, modifiers: 2 };
+    for (const type of ["rawKeyDown", "keyUp"]) await this.tab.send("Input.dispatchKeyEvent", { type, ...key });
+    await this.settle();
+  }
+
+  // Goes Back to the page before the game, takes some steps there, and goes Forward again.
+  async leaveAndReturn(steps) {
+    await this.tab.run(() => (window.isSamePage = true));
+    const { currentIndex, entries } = await this.tab.send("Page.getNavigationHistory");
+    const goTo = async (entry) => {
+      const arrived = this.tab.heard("Page.frameNavigated");
+      await this.tab.send("Page.navigateToHistoryEntry", { entryId: entry.id });
+      await arrived;
+      await this.settle();
+    };
+
+    await goTo(entries[currentIndex - 1]);
+    await steps();
+    await goTo(entries[currentIndex]);
+    if (!(await this.tab.run(() => window.isSamePage))) throw new Error("the page was loaded afresh");
+  }
+
   waitOutDoubleTap() {
     return sleep(550);
   }
 }
 
 export const phone = (width, height) => ({ width, height, isPhone: true });
+export const desktop = { width: 1280, height: 800, isPhone: false };
 
-// Gives `use` a function that takes steps in a new tab, on the calm of walk 7. If they fail, so does
-// the script, once it has tried the rest.
+// Gives `use` a function that takes steps in a new tab, on the calm of walk 7, with a page to go
+// Back to. If they fail, so does the script, once it has tried the rest.
 export function withPlayers(use) {
   return withBrowser((openTab) => use(async (title, screen, steps) => {
     const player = new Player(await openTab());
@@ -162,7 +203,7 @@ export function withPlayers(use) {
     // Still rotors are much quicker to draw.
     const features = [{ name: "prefers-reduced-motion", value: "reduce" }];
     await player.tab.send("Emulation.setEmulatedMedia", { features });
-    await player.tab.visit("/?walk=7");
+    for (const path of ["/icon.svg", "/?walk=7"]) await player.tab.visit(path);
     try {
       return await steps(player);
     } catch (error) {
