@@ -184,6 +184,15 @@ class Player {
     if (!(await this.tab.run(() => window.isSamePage))) throw new Error("the page was loaded afresh");
   }
 
+  // Goes to another tab, and comes back.
+  async glanceAway() {
+    const { targetId } = await this.tab.send("Target.createTarget", { url: "about:blank" });
+    await this.tab.run(() => document.hidden || new Promise((done) => (document.onvisibilitychange = () => done())));
+    await this.tab.send("Target.closeTarget", { targetId });
+    await this.tab.send("Page.bringToFront");
+    await this.settle();
+  }
+
   waitOutDoubleTap() {
     return sleep(550);
   }
