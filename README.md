@@ -69,6 +69,8 @@ like any other half-made answer. There's no redo, and no limit to the moves.
 - **A swipe that starts on a slider either scrolls or slides.** It slides if it sets off more across
   than up or down, and a tap moves the slider as the finger lifts. A slider takes one finger alone,
   so a pinch that has a finger on one does nothing.
+- **A drag is over once it's let go,** wherever that is, or once the player leaves the page or its
+  window. It then stays where it had got to, as one move.
 - **On any screen of at least 320 by 300, the whole hill fits,** with the header and the clock to
   swipe from. A phone on its side has the panel beside the hill, if it's at least 560 pixels wide.
 

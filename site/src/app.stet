@@ -36,8 +36,6 @@ view Page() {
     class="game"
     on.keydown={press_key(event)}
     on.pointerdown={sketching.cancel_if_pinching(event)}
-    on.pointerup={moving.end_drag(event.id)}
-    on.pointercancel={moving.end_drag(event.id)}
   >
     <header>
       <h1><Icon name={icons.wind}/>"Where the Gust Came From"</h1>

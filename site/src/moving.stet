@@ -43,15 +43,34 @@ pub fn is_dragging(pointer: Int) -> Bool { @drag is some(held) and held.pointers
 
 pub fn end_drag(pointer: Int) {
   held = @drag else return
+  sketching.drop_stroke(pointer)
   pointers = held.pointers.filter(other => other != pointer)
   make(() => {
     @drag = if pointers.is_empty() { none } else { Drag { ..held, pointers } }
   })
 }
 
-// A slider that the lock disables may never report its release, which would stop Undo for good.
+// These hear a release wherever it is, after the hill or the slider has.
+task hear_releases {
+  run while @drag is not none
+
+  window.on_pointerup(event => end_drag(event.pointer_id))
+  window.on_pointercancel(event => end_drag(event.pointer_id))
+
+  // A release can go unreported, and the next move then mustn't reach the hill as part of a drag.
+  window.on_pointermove(
+    event => if event.buttons & 1 == 0 { end_drag(event.pointer_id) },
+    capture: true,
+  )
+
+  // Nothing at all is reported once the player has left.
+  await Window.wait_for(["blur", "pagehide", "visibilitychange"])
+  for pointer in copy (@drag?.pointers else []) { end_drag(pointer) }
+}
+
+// A drag belongs to one question.
 task forget_drag {
-  restart on game.phase, game.farm
+  restart on game.shows_hidden, game.farm
 
   @drag = none
 }

@@ -61,6 +61,13 @@ pub view Slider(notch: Int, on.slide: Int, puts_back: Bool = false, ...input) {
     replace_element(held.press)
   }
 
+  // The drag can end with no word to this element, and then stays where it had got to.
+  task let_go {
+    run while @grip is some(held) and not moving.is_dragging(held.press.id)
+
+    interrupt()
+  }
+
   // A second finger, wherever it is, makes this a pinch.
   task hear_second_finger {
     run while @grip is some(held) and held.press.touch

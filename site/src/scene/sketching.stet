@@ -81,6 +81,11 @@ pub fn cancel() {
   moving.end_drag(held.stroke.pointer)
 }
 
+// Leaves the arrow where this pointer has brought it.
+pub fn drop_stroke(pointer: Int) {
+  if @gesture?.stroke.pointer == pointer { @gesture = none }
+}
+
 fn point_at(spot: Spot) -> Point { Point { x: F64(spot.x), y: F64(spot.y) } }
 
 pub fn is_laid_on(spot: Spot) -> Bool { @placement.head == point_at(spot) }
