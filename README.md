@@ -61,6 +61,10 @@ like any other half-made answer. There's no redo, and no limit to the moves.
 
 ## Fingers, the mouse and small screens
 
+Scrolling, zooming, watching again, using a switch and moving an unpressed mouse never change the
+answer. Every control can be reached at every stage. With no drag under way and the help closed,
+Ctrl+Z does just what Undo does.
+
 - **A double tap or click works only the control that it began on.** If that scrolls the page or
   closes the help, whatever comes under the finger ignores a press for half a second, within 30
   pixels of the first. Two quick taps on one control, such as Undo, count as two.
@@ -68,11 +72,24 @@ like any other half-made answer. There's no redo, and no limit to the moves.
   done, and are no move. One finger draws, slides the edge and picks, zoomed or not.
 - **A swipe that starts on a slider either scrolls or slides.** It slides if it sets off more across
   than up or down, and a tap moves the slider as the finger lifts. A slider takes one finger alone,
-  so a pinch that has a finger on one does nothing.
+  so a pinch that begins with a finger on one does nothing.
 - **A drag is over once it's let go,** wherever that is, or once the player leaves the page or its
   window. It then stays where it had got to, as one move.
 - **On any screen of at least 320 by 300, the whole hill fits,** with the header and the clock to
   swipe from. A phone on its side has the panel beside the hill, if it's at least 560 pixels wide.
+
+None of this is proved. Page tests and the scripts in site/test try it in Chromium, with emulated
+fingers and screens, and no real phone has been tried. The page can't see a tap inside the browser's
+own list of turbines, so a double tap on one of its entries isn't guarded.
+
+## Limits that the owner accepts
+
+- The letters and `?` aren't shortcuts while the list of turbines has the focus.
+- A very short slide on a hidden turbine picks it.
+- The sentence under the gauge speaks of the shape alone.
+- Forced colors hide the gauge's bars and the key's colors.
+- Back doesn't return to a walk after "Take a new walk".
+- Undo stops at the lock, the working can be 5° out, and nothing warns when the browser can't save.
 
 ## What can be guessed without the starts
 
@@ -224,8 +241,10 @@ the pull and of where the hidden turbines stand.
 
 The page is in site/src. rules/ has no vars or views, and holds the claims: start at farm.stet.
 game.stet has the state, scene/ draws the hillside, and panel/ is what's beside it. A control that
-changes the answer goes through moving.stet, so that Undo knows of it. If a change moves any farm,
-rules/links.tests fails, since shared links would no longer show the same walk.
+changes the answer goes through moving.stet, so that Undo knows of it, and that file says when a
+drag is over. One that acts on a press, and not a click, has to be listed in double_press.stet. If a
+change moves any farm, rules/links.tests fails, since shared links would no longer show the same
+walk.
 
 The page uses Stet's look, icons, dialog, toasts and shortcuts, extra/undo for the moves, and
 extra/data_table for the arrivals. The summary doesn't use that table, since it's five buttons in a
