@@ -123,6 +123,9 @@ class Player {
     for (let step = 1; step <= steps; step++) {
       await this.touch("touchMove", from.map((it, id) => it && between(it, to[id], step / steps)));
     }
+
+    // The page may hear of a move only with its next frame.
+    await this.settle();
   }
 
   // The fingers rest before they lift, so that the page doesn't go on scrolling.
