@@ -87,4 +87,4 @@ await withPlayers(async (play) => {
       assert.equal(await player.reading(), "From the west, 252°");
     });
   }
-});
+}, ["/icon.svg"]);

@@ -14,7 +14,7 @@ function isInView(element) {
 function swipeToward(element) {
   const { x, y, width, height } = element.getBoundingClientRect();
   const across = Math.min(x + width / 2, innerWidth - 8), isBelow = y + height / 2 > innerHeight / 2;
-  for (let inset = 30; inset < innerHeight - 80; inset += 10) {
+  for (let inset = 30; inset < innerHeight - 50; inset += 10) {
     const down = isBelow ? innerHeight - inset : inset;
     if (document.elementFromPoint(across, down).closest(".drawable")) continue;
     const length = Math.min(Math.abs(y + height / 2 - innerHeight / 2) + 20, innerHeight - inset - 5);

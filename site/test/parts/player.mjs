@@ -116,7 +116,9 @@ class Player {
     const zoom = await this.zoom();
     const touchPoints = points.flatMap((it, id) => (it ? [{ id, x: it[0] / zoom, y: it[1] / zoom }] : []));
     await this.tab.send("Input.dispatchTouchEvent", { type, touchPoints });
-    if (type !== "touchMove") await this.settle();
+
+    // A pinch has to take effect before the zoom is read for its next step.
+    if (type !== "touchMove" || touchPoints.length > 1) await this.settle();
   }
 
   async moveFingers(from, to, steps = 10) {
@@ -204,9 +206,9 @@ class Player {
 export const phone = (width, height) => ({ width, height, isPhone: true });
 export const desktop = { width: 1280, height: 800, isPhone: false };
 
-// Gives `use` a function that takes steps in a new tab, on the calm of walk 7, with a page to go
-// Back to. If they fail, so does the script, once it has tried the rest.
-export function withPlayers(use) {
+// Gives `use` a function that takes steps in a new tab, on the calm of walk 7. The tab has been to
+// `earlierPages` first. If the steps fail, so does the script, once it has tried the rest.
+export function withPlayers(use, earlierPages = []) {
   return withBrowser((openTab) => use(async (title, screen, steps) => {
     const player = new Player(await openTab());
     await player.resize(screen);
@@ -215,7 +217,7 @@ export function withPlayers(use) {
     // Still rotors are much quicker to draw.
     const features = [{ name: "prefers-reduced-motion", value: "reduce" }];
     await player.tab.send("Emulation.setEmulatedMedia", { features });
-    for (const path of ["/icon.svg", "/?walk=7"]) await player.tab.visit(path);
+    for (const path of [...earlierPages, "/?walk=7"]) await player.tab.visit(path);
     try {
       return await steps(player);
     } catch (error) {
