@@ -76,7 +76,8 @@ Ctrl+Z does just what Undo does.
 - **A drag is over once it's let go,** wherever that is, or once the player leaves the page or its
   window. It then stays where it had got to, as one move.
 - **On any screen of at least 320 by 300, the whole hill fits,** with the header and the clock to
-  swipe from. A phone on its side has the panel beside the hill, if it's at least 560 pixels wide.
+  swipe from. A phone on its side has the panel beside the hill if it's at least 640 pixels wide,
+  or from 560 wide if it's at most 360 high.
 
 None of this is proved. Page tests and the scripts in site/test try it in Chromium, with emulated
 fingers and screens, and no real phone has been tried. The page can't see a tap inside the browser's
@@ -89,6 +90,7 @@ own list of turbines, so a double tap on one of its entries isn't guarded.
 - The sentence under the gauge speaks of the shape alone.
 - Forced colors hide the gauge's bars and the key's colors.
 - Back doesn't return to a walk after "Take a new walk".
+- A negative time on a phone's clock can wrap onto two lines.
 - Undo stops at the lock, the working can be 5° out, and nothing warns when the browser can't save.
 
 ## What can be guessed without the starts
