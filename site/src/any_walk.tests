@@ -1,7 +1,9 @@
 // The other page tests have answers for walk 7 that were worked out by hand. These take any walk,
 // and compare the page with plain sums on its farms, which rules/links.tests pins.
 import test_tabs { BrowserTab, css, open_tab }
-import ./playing { answer, lock, open_walk, pick_and_reveal, play_hillsides, skip_gust }
+import ./playing {
+  answer, drag_clock_to_end, lock, open_walk, pick_and_reveal, play_hillsides, skip_gust,
+}
 import ./rules/farm { Farm }
 import ./rules/hillsides { Hillside }
 import ./rules/planting { WalkNumber }
@@ -88,7 +90,7 @@ fn play_truly(tab: BrowserTab, farm: Farm) {
   first = starts.find(starts.min() else 0) else panic("nothing is hidden")
   pick_and_reveal(tab, letters[first])
   expect_edge_at(tab, farm, 20)
-  tab.type("Time", tab.attribute("Time", "max") else panic("the clock has no end"))
+  drag_clock_to_end(tab)
   for i, turbine in farm.hidden {
     time = "{if i == first { "1st: " } else { "" }}{time_label(farm, turbine)}"
     expect labels_at(tab, turbine) == [time, letters[i]] + delay_labels(turbine)

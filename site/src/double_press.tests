@@ -10,7 +10,7 @@ with test_tabs
 fn double_tap_at_bottom(tab: BrowserTab, target: Str) {
   wait(1s)
   tab.scroll_by(css("h2"), 0.0, 2000.0)
-  spot = middle_of(tab, target)
+  spot = middle_of(tab.bounding_box(target))
   tap_at(tab, spot)
   wait(100ms)
   tap_at(tab, spot)
@@ -66,10 +66,10 @@ test "a double click that closes the help works nothing behind it" {
   behind = each("Time", "Wind from", "Lay the edge on turbine", "Turn clockwise")
   (shown, box) = (all_on_show(tab), tab.bounding_box(behind))
   tab.press("?")
-  var (x, y) = middle_of(tab, behind)
+  var (x, y) = middle_of(box)
   if behind == "Time" {
     tab.scroll_by(role(:dialog), 0.0, 2000.0)
-    (x, y) = middle_of(tab, "Back to the hill")
+    (x, y) = middle_of(tab.bounding_box("Back to the hill"))
   }
 
   expect box.overlaps(BoundingBox { x, y, width: 1.0, height: 1.0 })
@@ -89,7 +89,7 @@ test "a quick tap somewhere else counts, and so does a later one on the same spo
   skip_gust(tab)
   set_arrows(tab, [252])
   tab.scroll_by(css("h2"), 0.0, 2000.0)
-  spot = middle_of(tab, "Watch again")
+  spot = middle_of(tab.bounding_box("Watch again"))
   tap_at(tab, spot)
   if each(true, false) {
     tap_at(tab, (spot.0 + 100.0, spot.1))

@@ -1,16 +1,14 @@
 // To Undo, a whole drag is one move.
-import test_tabs { BrowserTab, css, open_blank_tab, role }
+import test_tabs { BrowserTab, css, role }
 import ./playing {
-  answer, drag_on_hill, lock, open_question, picked, point_to, reach_question, reading, set_arrows,
-  sketch,
+  answer, begin_drag, drag_on_hill, lock, open_phone, open_question, picked, point_to,
+  reach_question, reading, set_arrows, sketch,
 }
 
 with test_tabs
 
 fn begin_drag_up(tab: BrowserTab) {
-  point_to(tab, 500, 600)
-  tab.pointer_down()
-  point_to(tab, 600, 400)
+  begin_drag(tab, (500, 600), (600, 400))
   point_to(tab, 500, 200)
 }
 
@@ -203,10 +201,7 @@ type Touch = hill | slider | both | interrupted_slider
 
 test "a finger's drag is one move, even with a second, and an interrupted one is none" {
   set_time_limit(120s)
-  tab = open_blank_tab()
-  tab.add_touch_screen()
-  tab.resize(390, 800)
-  tab.visit("/?walk=7")
+  tab = open_phone(7, 390, 800)
   reach_question(tab)
   set_arrows(tab, [252])
   touch = each(Touch.all)

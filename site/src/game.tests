@@ -1,6 +1,7 @@
 import test_tabs { BrowserTab, css, open_blank_tab, open_tab }
 import ./playing {
-  answer, answer_on_cached_page, lock, open_walk, play_hillsides, saves_of, skip_gust, watch,
+  answer, answer_on_cached_page, lock, open_walk, picked, play_hillsides, reading, saves_of,
+  skip_gust, watch,
 }
 
 with test_tabs
@@ -21,8 +22,8 @@ test "a reload keeps an answer that's half made" {
   lock(tab, 244)
   tab.click("Turbine B")
   tab.reload()
-  expect tab.texts(css(".reading")) == ["From the south-west, 244°"]
-  expect tab.texts(css(".picked .letter")) == ["B"] and tab.count(css(".looming .turning")) == 0
+  expect reading(tab) == "From the south-west, 244°"
+  expect picked(tab) == ["B"] and tab.count(css(".looming .turning")) == 0
   tab.click("Reveal the front")
   expect tab.texts(css(".total")) == ["90 points"]
 }

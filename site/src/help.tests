@@ -1,5 +1,5 @@
-import test_tabs { BrowserTab, css, role, wait }
-import ./playing { drag_on_hill, lock, open_question, open_walk, turning_count }
+import test_tabs { css, role, wait }
+import ./playing { drag_on_hill, edge, lock, open_question, open_walk, picked, turning_count }
 import ./rules/hillsides { Hillside }
 import ./rules/planting
 import ./rules/starts
@@ -54,8 +54,7 @@ test "a hillside can be played with the keys alone, as the caption prompts" {
   tab.press("c")
   tab.press_in("Reveal the front", "enter")
   tab.press("b")
-  expect tab.texts(css(".picked .letter")) == ["C"]
-    and tab.is_visible("You drew 1°, which is 109° off")
+  expect picked(tab) == ["C"] and tab.is_visible("You drew 1°, which is 109° off")
   expect tab.texts(css(".swatch")) == ["True wind", "Farm's shape", "Your arrow"]
 }
 
@@ -65,10 +64,8 @@ test "the edge can be laid through two turbines without a pointer" {
   tab.press_in("Turn clockwise", "enter")
   tab.type("Lay the edge on turbine", "3")
   tab.type("Wind from", "258")
-  expect tab.attribute(css(".sketch"), "transform") == "translate(468 633) rotate(258)"
+  expect edge(tab) == "translate(468 633) rotate(258)"
 }
-
-fn sketch_on(tab: BrowserTab) -> Text? { tab.attribute(css(".sketch"), "transform") }
 
 test "wherever a drag can lay the edge on a turbine, the panel can lay the same one" {
   set_time_limit(120s)
@@ -79,12 +76,12 @@ test "wherever a drag can lay the edge on a turbine, the panel can lay the same 
     name = if i < farm.seen.size { "{i + 1}" } else { "{words.letter(i - farm.seen.size)}" }
     (x, y) = (start.turbine.spot.x, start.turbine.spot.y)
     drag_on_hill(tab, (if x < 550 { x + 200 } else { x - 200 }, 200 + 30 * i), (x, y))
-    (dragged, bearing) = (sketch_on(tab), tab.value("Wind from"))
+    (dragged, bearing) = (edge(tab), tab.value("Wind from"))
     drag_on_hill(tab, (500, 300), (500, 20))
-    expect sketch_on(tab) != dragged
+    expect edge(tab) != dragged
     tab.type("Lay the edge on turbine", name)
     if i < farm.seen.size { tab.type("Wind from", bearing) }
-    expect sketch_on(tab) == dragged and tab.value("Lay the edge on turbine") == name
+    expect edge(tab) == dragged and tab.value("Lay the edge on turbine") == name
   }
 }
 

@@ -3,7 +3,8 @@
 import random { Rng }
 import test_tabs { BrowserTab, css, open_tab }
 import ./playing {
-  Saves, answer_on_cached_page, lock, locked_arrow, pick_and_reveal, reach_question, saves_of,
+  Saves, answer_on_cached_page, lock, locked_arrow, pick_and_reveal, picked, reach_question,
+  saves_of,
 }
 import ./rules/hillsides { Hillside }
 import ./rules/planting
@@ -28,7 +29,7 @@ fn expect_points(tab: BrowserTab, number: Link, guesses: [Guess]) {
 // What the hillside shows of an answer that hasn't been handed in.
 fn draft_on(tab: BrowserTab) -> List<Text> {
   if tab.count(css(".paint")) > 0 { return [] }
-  tab.texts(css(".done :is(h3, .reading)")) + tab.texts(css(".picked .letter"))
+  tab.texts(css(".done :is(h3, .reading)")) + picked(tab)
 }
 
 fn fiddle(tab: BrowserTab, edit rng: Rng) {

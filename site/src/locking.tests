@@ -2,8 +2,8 @@
 import random { Rng }
 import test_tabs { BrowserTab, css, wait }
 import ./playing {
-  drag_on_hill, lock, locked_arrow, open_question, open_walk, pick_and_reveal, play_hillsides,
-  point_to, reach_question, saves_of, turning_count, wake_cached_page, watch,
+  abandon_drag, drag_on_hill, lock, locked_arrow, open_question, open_walk, pick_and_reveal, picked,
+  play_hillsides, reach_question, saves_of, turning_count, wake_cached_page, watch,
 }
 
 with test_tabs
@@ -14,8 +14,6 @@ test "no hidden turbine shows while the arrow can still be drawn" {
   expect not tab.is_disabled("Wind from")
   expect tab.count(css(".turbine")) == 6 and tab.count(css(".hidden-label")) == 0
 }
-
-fn picked(tab: BrowserTab) -> List<Text> { tab.texts(css(".picked .letter")) }
 
 fn edge_list(tab: BrowserTab) -> Text { tab.texts(css("option")).join(" ") }
 
@@ -132,7 +130,16 @@ test "an arrow stays locked when nothing can be saved" {
   expect_locked(tab, 120, ["B"])
 }
 
-type Move = slide | turn | drag | drop_drag | pick | watch_again | go_on | reload | glance_at_link
+type Move =
+  | slide
+  | turn
+  | drag
+  | abandon_drag
+  | pick
+  | watch_again
+  | go_on
+  | reload
+  | glance_at_link
 
 fn click_if_enabled(tab: BrowserTab, target: Str) {
   if not tab.is_disabled(target) { tab.click(target) }
@@ -144,13 +151,7 @@ fn make(tab: BrowserTab, move: Move, edit rng: Rng) {
     :slide => if not tab.is_disabled("Wind from") { tab.type("Wind from", "{rng.below(360)}") }
     :turn => click_if_enabled(tab, "Turn clockwise")
     :drag => drag_on_hill(tab, (500, 100), (x, y))
-    :drop_drag => {
-      point_to(tab, 500, 100)
-      tab.pointer_down()
-      point_to(tab, x, y)
-      tab.press("escape")
-      tab.pointer_up()
-    }
+    :abandon_drag => abandon_drag(tab, (500, 100), (x, y))
     :pick => tab.press(["a", "b", "c"][rng.below(3)])
     :watch_again => tab.click("Watch again")
     :go_on => click_if_enabled(tab, css(".panel .primary"))

@@ -1,5 +1,5 @@
-// Steps and readings that the page tests share.
-import test_tabs { BrowserTab, css, open_blank_tab, open_tab, wait }
+// The steps that the page tests share, and their ways to read the page.
+import test_tabs { BoundingBox, BrowserTab, css, open_blank_tab, open_tab, wait }
 import ./rules/hillsides { Hillside }
 
 // Most tests begin on the meadow of walk 7. Its wind is from 252°, and takes 8.941 ms for each unit
@@ -16,10 +16,14 @@ pub fn watch(tab: BrowserTab) {
   wait(15s)
 }
 
-// Drags the clock to its end, which is much quicker than running every frame.
+pub fn drag_clock_to_end(tab: BrowserTab) {
+  tab.type("Time", tab.attribute("Time", "max") else panic("the clock has no end"))
+}
+
+// This is much quicker than running every frame.
 pub fn skip_gust(tab: BrowserTab) {
   tab.click("Let the wind come")
-  tab.type("Time", tab.attribute("Time", "max") else panic("the clock has no end"))
+  drag_clock_to_end(tab)
 }
 
 // Goes on from a replay or a still hillside, unless the question is already there.
@@ -32,18 +36,33 @@ pub fn turning_count(tab: BrowserTab) -> Int { tab.count(css("#farm .turning")) 
 
 pub fn point_to(tab: BrowserTab, x: Int, y: Int) { tab.point_at(css("#farm"), F64(x), F64(y)) }
 
-pub fn drag_on_hill(tab: BrowserTab, from: (Int, Int), to: (Int, Int)) {
+// This leaves the pointer down.
+pub fn begin_drag(tab: BrowserTab, from: (Int, Int), to: (Int, Int)) {
   point_to(tab, from.0, from.1)
   tab.pointer_down()
   point_to(tab, to.0, to.1)
+}
+
+pub fn drag_on_hill(tab: BrowserTab, from: (Int, Int), to: (Int, Int)) {
+  begin_drag(tab, from, to)
   tab.pointer_up()
 }
 
+pub fn abandon_drag(tab: BrowserTab, from: (Int, Int), to: (Int, Int)) {
+  begin_drag(tab, from, to)
+  tab.press("escape")
+  tab.pointer_up()
+}
+
+// The arrow's bearing, in the panel's words.
 pub fn reading(tab: BrowserTab) -> Text { tab.texts(css(".reading")).join("") }
 
 pub fn picked(tab: BrowserTab) -> List<Text> { tab.texts(css(".picked .letter")) }
 
-// The arrow's place and bearing, and then its length.
+// Where the arrow's head lies, and its bearing, which together lay its edge.
+pub fn edge(tab: BrowserTab) -> Text? { tab.attribute(css(".sketch"), "transform") }
+
+// The arrow's edge and then its length, or nothing if there's no arrow.
 pub fn sketch(tab: BrowserTab) -> List<Text> {
   if tab.count(css(".sketch")) == 0 { return [] }
   [".sketch", ".sketch .arrow"].filter_map(part => tab.attribute(css(part), "transform"))
@@ -137,7 +156,7 @@ pub fn open_question(number: Int, hillside: Hillside) -> BrowserTab {
 
 pub fn answer_and_skip_replay(tab: BrowserTab) {
   answer(tab, 0, "A")
-  tab.type("Time", tab.attribute("Time", "max") else panic("the clock has no end"))
+  drag_clock_to_end(tab)
 }
 
 // These answers to walk 7 score 90, 40, 82, 16 and 100, against winds from 252°, 14°, 283°, 229°
@@ -166,10 +185,7 @@ pub fn open_phone(number: Int, width: Int, height: Int) -> BrowserTab {
 // A point on the screen.
 pub type Pixel = (F64, F64)
 
-pub fn middle_of(tab: BrowserTab, target: Str) -> Pixel {
-  box = tab.bounding_box(target)
-  (box.x + box.width / 2.0, box.y + box.height / 2.0)
-}
+pub fn middle_of(box: BoundingBox) -> Pixel { (box.x + box.width / 2.0, box.y + box.height / 2.0) }
 
 // How far down the page has been scrolled.
 pub fn scrolled(tab: BrowserTab) -> F64 { -tab.bounding_box(css(".game")).y }

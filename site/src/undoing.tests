@@ -3,8 +3,8 @@
 import random { Rng }
 import test_tabs { BrowserTab, css }
 import ./playing {
-  answer, drag_on_hill, lock, locked_arrow, offer, open_question, picked, point_to, reach_question,
-  reading, saves_of, set_arrows, sketch, take_clues, wake_cached_page,
+  abandon_drag, answer, drag_on_hill, lock, locked_arrow, offer, open_question, picked,
+  reach_question, reading, saves_of, set_arrows, sketch, take_clues, wake_cached_page,
 }
 
 with test_tabs
@@ -19,7 +19,7 @@ fn wake_after(tab: BrowserTab, later_steps: fn()) {
   })
 }
 
-type Stale = undo | turn | drag | dropped_drag
+type Stale = undo | turn | drag | abandoned_drag
 
 test "a page that Back wakes brings no arrow to the next hillside" {
   set_time_limit(120s)
@@ -30,17 +30,11 @@ test "a page that Back wakes brings no arrow to the next hillside" {
     set_arrows(tab, [14])
   })
 
-  stale = each(Stale.all)
-  match stale {
+  match each(Stale.all) {
     :undo => tab.click("Undo")
     :turn => tab.click("Turn clockwise")
-    :drag | :dropped_drag => {
-      point_to(tab, 200, 400)
-      tab.pointer_down()
-      point_to(tab, 600, 400)
-      if stale == :dropped_drag { tab.press("escape") }
-      tab.pointer_up()
-    }
+    :drag => drag_on_hill(tab, (200, 400), (600, 400))
+    :abandoned_drag => abandon_drag(tab, (200, 400), (600, 400))
   }
 
   expect tab.is_visible("Old Iron") and reading(tab) == "From the north, 14°"
@@ -83,7 +77,7 @@ test "a slip on a page that Back wakes can be taken back" {
 // All that the page shows of an answer.
 fn answer_on(tab: BrowserTab) -> List<Text> { [reading(tab)] + sketch(tab) + picked(tab) }
 
-type Step = slide | turn | drag | lay | pick | drop_drag | clue | clock | lock | reload | glance
+type Step = slide | turn | drag | lay | pick | abandon_drag | clue | clock | lock | reload | glance
 
 // Few values are used, so that many steps change nothing.
 fn take_step(tab: BrowserTab, step: Step, edit rng: Rng) {
@@ -95,13 +89,7 @@ fn take_step(tab: BrowserTab, step: Step, edit rng: Rng) {
     :drag => drag_on_hill(tab, (500, 100), (500, 300 + 100 * rng.below(2)))
     :lay => if has_arrow { tab.type("Lay the edge on turbine", "{1 + rng.below(2)}") }
     :pick => tab.press(["a", "b", "c"][rng.below(3)])
-    :drop_drag => {
-      point_to(tab, 500, 100)
-      tab.pointer_down()
-      point_to(tab, 800, 300)
-      tab.press("escape")
-      tab.pointer_up()
-    }
+    :abandon_drag => abandon_drag(tab, (500, 100), (800, 300))
     :clue => if offer(tab) is not none { take_clues(tab, 1) }
     :clock => tab.type("Time", "{rng.below(20)}")
     :lock => if can_turn and has_arrow { tab.press_in("Lock in the arrow", "enter") }

@@ -1,6 +1,6 @@
 import test_tabs { BrowserTab, css, wait }
 import ../playing {
-  answer, clue_text, clues_shown, lock, offer, open_question, open_walk, pick_and_reveal,
+  answer, clue_text, clues_shown, lock, middle_of, offer, open_question, open_walk, pick_and_reveal,
   reach_question, take_clues,
 }
 
@@ -110,8 +110,7 @@ test "on a phone, the rest of a double click or tap presses nothing else" {
   (height, control) = each((540, "Time"), (777, "Wind from"), (935, "Lock in the arrow"))
   tab.resize(390, height)
   tab.scroll_by(css(".scene"), 0.0, 2000.0)
-  button = tab.bounding_box("Take a clue")
-  (x, y) = (button.x + button.width / 2.0, button.y + button.height / 2.0)
+  (x, y) = middle_of(tab.bounding_box("Take a clue"))
   if each(true, false) {
     tab.double_click("Take a clue")
   } else {

@@ -1,12 +1,10 @@
 // Where the farm stands in the picture says nothing of the wind.
 import test_tabs { BoundingBox, BrowserTab, css }
-import ../playing { answer, answer_and_skip_replay, open_question, open_walk, skip_gust }
+import ../playing { answer, answer_and_skip_replay, middle_of, open_question, open_walk, skip_gust }
 import ../rules/compass
 import ../rules/hillsides { Hillside }
 
 with test_tabs
-
-fn middle_of(box: BoundingBox) -> (F64, F64) { (box.x + box.width / 2.0, box.y + box.height / 2.0) }
 
 // Where each turbine's foot is on the screen, in units of the map from the middle of the hill. The
 // picture is 1,100 by 880, and its top 120 are sky.

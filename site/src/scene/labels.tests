@@ -1,7 +1,7 @@
 import test_tabs { BrowserTab, css }
 import ../playing {
-  answer, answer_and_skip_replay, lock, open_question, pick_and_reveal, reach_question, take_clues,
-  turning_count,
+  answer, answer_and_skip_replay, lock, middle_of, open_question, pick_and_reveal, reach_question,
+  take_clues, turning_count,
 }
 import ../rules/hillsides { Hillside }
 import ../rules/planting
@@ -38,8 +38,7 @@ fn reach_of(tab: BrowserTab, turbine: Turbine) -> Reach {
   picture = tab.bounding_box(css("#farm"))
   scale = min(picture.width / F64(frame.width), picture.height / F64(frame.height))
   label = "#farm [transform='translate({turbine.spot.x} {turbine.spot.y})'] .label"
-  foot = tab.bounding_box(css("{label} :is(.foot, .badge)"))
-  (x, y) = (foot.x + foot.width / 2.0, foot.y + foot.height / 2.0)
+  (x, y) = middle_of(tab.bounding_box(css("{label} :is(.foot, .badge)")))
   var west = 0.0, east = 0.0, north = 0.0, south = 0.0
   for part in tab.bounding_boxes(css("{label} :is(rect, .foot)")) {
     (west, east) = (max(west, x - part.x), max(east, part.x + part.width - x))

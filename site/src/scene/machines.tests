@@ -1,5 +1,5 @@
 import test_tabs { BrowserTab, css }
-import ../playing { lock, open_walk, pick_and_reveal, skip_gust }
+import ../playing { drag_clock_to_end, lock, open_walk, pick_and_reveal, skip_gust }
 import ../rules/hillsides { Hillside }
 import ../rules/turbine { Weight }
 
@@ -56,7 +56,7 @@ test "rotors of each size are alike on every hillside, before, during and after 
     lock(tab, 0)
     expect_usual_rotors(tab, edit usual)
     pick_and_reveal(tab, "A")
-    tab.type("Time", tab.attribute("Time", "max") else panic("the clock has no end"))
+    drag_clock_to_end(tab)
     expect_usual_rotors(tab, edit usual)
   }
 

@@ -1,5 +1,8 @@
-import test_tabs { BoundingBox, BrowserTab, css, open_blank_tab }
-import ../playing { answer, drag_on_hill, lock, open_question, open_walk, point_to, watch }
+import test_tabs { BoundingBox, BrowserTab, css }
+import ../playing {
+  abandon_drag, answer, begin_drag, drag_on_hill, edge, lock, middle_of, open_phone, open_question,
+  open_walk, picked, point_to, reading, watch,
+}
 import ../rules/farm { Farm }
 import ../rules/hillsides { Hillside }
 import ../rules/planting
@@ -13,10 +16,6 @@ fn ready_to_answer() -> BrowserTab {
   tab
 }
 
-fn reading(tab: BrowserTab) -> Text { tab.texts(css(".reading")).join("") }
-
-fn picked(tab: BrowserTab) -> List<Text> { tab.texts(css(".picked .letter")) }
-
 test "a drag draws the wind the way it blows, and names where it's from" {
   tab = ready_to_answer()
   (width, height) = each((1600, 700), (1000, 1000), (390, 800))
@@ -26,7 +25,7 @@ test "a drag draws the wind the way it blows, and names where it's from" {
   expect reading(tab) == "From the south-west, 225°" and tab.value("Wind from") == "225"
   drag_on_hill(tab, (700, 100), (700, 500))
   expect reading(tab) == "From the north, 0°"
-  expect tab.attribute(css(".sketch"), "transform") == "translate(700 500) rotate(0)"
+  expect edge(tab) == "translate(700 500) rotate(0)"
 }
 
 test "nothing can be drawn or picked before the gust has been watched" {
@@ -84,7 +83,7 @@ test "a tap on any part of a hidden turbine that shows picks that turbine" {
     place = "[transform='translate({turbine.spot.x} {turbine.spot.y})']"
     covers = tab.bounding_boxes(css("#farm :not({place}) > .label :is(rect, .foot)"))
     for part in tab.bounding_boxes(css("{place} :is(.tip, .hub, .tower, .label rect)")) {
-      (x, y) = (part.x + part.width / 2.0, part.y + part.height / 2.0)
+      (x, y) = middle_of(part)
       around = BoundingBox { x: x - 1.0, y: y - 1.0, width: 2.0, height: 2.0 }
       if covers.any(cover => cover.overlaps(around)) { continue }
       tab.press(if i == 0 { "b" } else { "a" })
@@ -106,22 +105,18 @@ test "a drag that ends on a hidden turbine doesn't pick it" {
 test "Escape in the middle of a drag puts the old arrow back" {
   tab = ready_to_answer()
   drag_on_hill(tab, (200, 400), (600, 400))
-  before = tab.attribute(css(".sketch"), "transform")
+  before = edge(tab)
   tab.pointer_down()
   point_to(tab, 600, 100)
   expect reading(tab) == "From the south, 180°"
   tab.press("escape")
   point_to(tab, 900, 100)
   tab.pointer_up()
-  expect reading(tab) == "From the west, 270°"
-    and tab.attribute(css(".sketch"), "transform") == before
+  expect reading(tab) == "From the west, 270°" and edge(tab) == before
 }
 
 test "a second finger ends the stroke, and a touch that's interrupted draws nothing" {
-  tab = open_blank_tab()
-  tab.add_touch_screen()
-  tab.set_frame_rate(20)
-  tab.visit("/?walk=7")
+  tab = open_phone(7, 1280, 800)
   watch(tab)
   tab.finger_down(css("#farm"), 300.0, 300.0)
   tab.finger_move(css("#farm"), 100.0, 300.0)
@@ -147,7 +142,7 @@ test "the slider and its buttons turn the arrow, even across north" {
   expect reading(tab) == "From the north, 0°"
   tab.click("Turn anticlockwise")
   tab.click("Turn anticlockwise")
-  expect tab.attribute(css(".sketch"), "transform") == "translate(446 417) rotate(358)"
+  expect edge(tab) == "translate(446 417) rotate(358)"
 }
 
 test "the slider's first move can be to due north" {
@@ -171,10 +166,8 @@ test "where an arrow was drawn is forgotten on the next hillside" {
   tab.click("Next hillside")
   watch(tab)
   tab.type("Wind from", "90")
-  expect tab.attribute(css(".sketch"), "transform") == "translate(549 302) rotate(90)"
+  expect edge(tab) == "translate(549 302) rotate(90)"
 }
-
-fn sketch(tab: BrowserTab) -> Text? { tab.attribute(css(".sketch"), "transform") }
 
 test "a locked arrow's edge slides with a drag or the list, and doesn't turn" {
   tab = ready_to_answer()
@@ -183,7 +176,7 @@ test "a locked arrow's edge slides with a drag or the list, and doesn't turn" {
   tab.pointer_down()
   for x in [500, 310, 800] {
     point_to(tab, x, 400)
-    expect sketch(tab) == "translate({x} 400) rotate(120)"
+    expect edge(tab) == "translate({x} 400) rotate(120)"
   }
 
   tab.pointer_up()
@@ -193,7 +186,7 @@ test "a locked arrow's edge slides with a drag or the list, and doesn't turn" {
   }
 
   tab.type("Lay the edge on turbine", "B")
-  expect sketch(tab) == "translate(912 682) rotate(120)"
+  expect edge(tab) == "translate(912 682) rotate(120)"
   expect reading(tab) == "From the south-east, 120°" and picked(tab) == []
 }
 
@@ -201,23 +194,17 @@ test "locking leaves the edge where it lay, and Escape puts it back there" {
   tab = ready_to_answer()
   drag_on_hill(tab, (700, 100), (700, 500))
   tab.click("Lock in the arrow")
-  expect sketch(tab) == "translate(700 500) rotate(0)"
-  point_to(tab, 300, 400)
-  tab.pointer_down()
-  point_to(tab, 500, 400)
-  tab.press("escape")
-  tab.pointer_up()
-  expect sketch(tab) == "translate(700 500) rotate(0)"
+  expect edge(tab) == "translate(700 500) rotate(0)"
+  abandon_drag(tab, (300, 400), (500, 400))
+  expect edge(tab) == "translate(700 500) rotate(0)"
 }
 
 test "a drag that's under way as the arrow is locked can't turn it or take it back" {
   tab = ready_to_answer()
-  point_to(tab, 200, 400)
-  tab.pointer_down()
-  point_to(tab, 600, 400)
+  begin_drag(tab, (200, 400), (600, 400))
   tab.press_in("Lock in the arrow", "enter")
   point_to(tab, 600, 100)
   if each(true, false) { tab.press("escape") }
   tab.pointer_up()
-  expect sketch(tab) == "translate(600 400) rotate(270)" and reading(tab) == "From the west, 270°"
+  expect edge(tab) == "translate(600 400) rotate(270)" and reading(tab) == "From the west, 270°"
 }

@@ -1,5 +1,8 @@
-import test_tabs { BoundingBox, BrowserTab, css }
-import ../playing { drag_on_hill, lock, open_question, pick_and_reveal, point_to, take_clues }
+import test_tabs { BrowserTab, css }
+import ../playing {
+  Pixel, begin_drag, drag_on_hill, lock, middle_of, open_question, pick_and_reveal, point_to,
+  take_clues,
+}
 
 with test_tabs
 
@@ -9,14 +12,12 @@ fn drawn(tab: BrowserTab) -> List<Text> {
     .map(it => Text(it))
 }
 
-fn middle_of(box: BoundingBox) -> (F64, F64) { (box.x + box.width / 2.0, box.y + box.height / 2.0) }
-
 // Where a turbine's foot is on the screen.
-fn foot_of(tab: BrowserTab, number: Int) -> (F64, F64) {
+fn foot_of(tab: BrowserTab, number: Int) -> Pixel {
   middle_of(tab.bounding_boxes(css(".seen-label .foot"))[number - 1])
 }
 
-fn expect_near(one: (F64, F64), other: (F64, F64)) {
+fn expect_near(one: Pixel, other: Pixel) {
   expect one.0.is_near(other.0, 0.5) and one.1.is_near(other.1, 0.5)
 }
 
@@ -63,9 +64,7 @@ test "the clues move with the farm at the lock" {
 test "a drag can begin on a clue, and goes on if one is taken in the middle of it" {
   set_time_limit(120s)
   tab = open_question(7, :iron)
-  point_to(tab, 400, 100)
-  tab.pointer_down()
-  point_to(tab, 400, 300)
+  begin_drag(tab, (400, 100), (400, 300))
   for _ in 0..3 { tab.press_in("Take a clue", "enter") }
   expect tab.value("Wind from") == "0"
   point_to(tab, 600, 300)
