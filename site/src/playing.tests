@@ -54,6 +54,29 @@ pub fn abandon_drag(tab: BrowserTab, from: (Int, Int), to: (Int, Int)) {
   tab.pointer_up()
 }
 
+// This draws a wind from 180° by way of another, and leaves the pointer down.
+pub fn begin_drag_up(tab: BrowserTab) {
+  begin_drag(tab, (500, 600), (600, 400))
+  point_to(tab, 500, 200)
+}
+
+// The thumb's middle stays about 8 pixels from each end of the track.
+pub fn notch_of(tab: BrowserTab, slider: Str, value: Int) -> Pixel {
+  [least, most] = ["min", "max"].filter_map(end => tab.attribute(slider, end)?.to_float())
+    else panic("{slider} has no ends")
+  box = tab.bounding_box(slider)
+  (8.0 + (box.width - 16.0) * (F64(value) - least) / (most - least), box.height / 2.0)
+}
+
+// This leaves the pointer down.
+pub fn slide_through(tab: BrowserTab, slider: Str, values: [Int]) {
+  for i, value in values {
+    (x, y) = notch_of(tab, slider, value)
+    tab.point_at(slider, x, y)
+    if i == 0 { tab.pointer_down() }
+  }
+}
+
 // The arrow's bearing, in the panel's words.
 pub fn reading(tab: BrowserTab) -> Text { tab.texts(css(".reading")).join("") }
 
