@@ -1,7 +1,7 @@
 import test_tabs { BrowserTab, css, open_blank_tab, open_tab }
 import ./playing {
-  answer, answer_on_cached_page, lock, open_walk, picked, play_hillsides, reading, saves_of,
-  skip_gust, watch,
+  answer, answer_on_cached_page, lock, open_question, open_walk, picked, play_hillsides, reading,
+  saves_of, skip_gust, take_clues, watch,
 }
 
 with test_tabs
@@ -80,6 +80,15 @@ test "an answer is replayed on a cached page, though another walk has been playe
   tab.back()
   answer_on_cached_page(tab, earlier, 244, "B")
   expect tab.texts(css(".verdict dd")) == ["60 / 70", "30 / 30"]
+}
+
+test "the last answer on a cached page is replayed before the summary" {
+  tab = open_question(7, :spur)
+  earlier = saves_of(tab)
+  take_clues(tab, 1)
+  answer_on_cached_page(tab, earlier, 177, "C")
+  expect tab.texts(css(".verdict dd")) == ["70 / 70", "−5", "30 / 30"]
+  expect tab.is_visible("See how you did")
 }
 
 // The last release saved just one walk, under another name.

@@ -68,17 +68,23 @@ pub fn notch_of(tab: BrowserTab, slider: Str, value: Int) -> Pixel {
   (8.0 + (box.width - 16.0) * (F64(value) - least) / (most - least), box.height / 2.0)
 }
 
+pub fn point_to_notch(tab: BrowserTab, slider: Str, value: Int) {
+  (x, y) = notch_of(tab, slider, value)
+  tab.point_at(slider, x, y)
+}
+
 // This leaves the pointer down.
 pub fn slide_through(tab: BrowserTab, slider: Str, values: [Int]) {
   for i, value in values {
-    (x, y) = notch_of(tab, slider, value)
-    tab.point_at(slider, x, y)
+    point_to_notch(tab, slider, value)
     if i == 0 { tab.pointer_down() }
   }
 }
 
 // The arrow's bearing, in the panel's words.
 pub fn reading(tab: BrowserTab) -> Text { tab.texts(css(".reading")).join("") }
+
+pub fn clock_time(tab: BrowserTab) -> Text { tab.texts(css(".clock")).join("") }
 
 pub fn picked(tab: BrowserTab) -> List<Text> { tab.texts(css(".picked .letter")) }
 

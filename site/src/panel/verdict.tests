@@ -1,5 +1,5 @@
 import test_tabs { css, wait }
-import ../playing { answer, lock, open_walk, pick_and_reveal, turning_count, watch }
+import ../playing { answer, lock, open_walk, pick_and_reveal, reach_question, turning_count, watch }
 
 with test_tabs
 
@@ -65,4 +65,29 @@ test "the painted edge is on the first turbine when it starts, and each stripe i
   tab.type("Time", "20")
   expect tab.attribute(css(".leading-edge"), "transform") == "translate(0 285.3)"
   expect tab.attribute(css("#swept rect"), "y") == "-7714.7"
+}
+
+test "each miss gets its own verdict, up to the last degree" {
+  set_time_limit(120s)
+  tab = open_walk(7)
+  for (bearing, miss, opening) in [
+    (255, 3, "Dead on."),
+    (25, 11, "Roughly right."),
+    (303, 20, "Roughly right."),
+    (3, 134, "The wind gave you the slip."),
+    (312, 135, "Back to front."),
+  ] {
+    reach_question(tab)
+    answer(tab, bearing, "A")
+    expect tab.texts(css(".verdict dt"))[0] == "You drew {bearing}°, which is {miss}° off"
+    expect tab.texts(css(".headline"))[0].starts_with(opening)
+    if bearing == 303 {
+      expect tab.has_text(css(".moral"), "You leaned the other way.")
+    }
+  }
+
+  tab.click("See how you did")
+  expect tab.texts(css(".legs strong")) == ["70", "54", "36", "0", "0"]
+  expect tab.texts(css(".final")) == ["160 of 500 points"]
+  expect tab.texts(css("h2")) == ["Weathercock"]
 }
