@@ -5,12 +5,20 @@
 import assert from "node:assert/strict";
 import { phone, withPlayers } from "./parts/player.mjs";
 
-const width = 320, toggle = "[role='switch']";
+// The page drops a second tap for 500 ms, so one that's much later than this proves nothing.
+const slowestDoubleTapMs = 450;
+
+// The first tab is tall enough to show the whole page. Below 364 pixels the hill would shrink, and
+// move the controls from where that tab saw them. No phone that's this narrow is taller than 700,
+// so what lies further down can't come under a finger.
+const width = 320, wholePage = 1400, shortest = 370, tallest = 700;
+
+const toggle = "[role='switch']";
 const movers = {
-  calm: ["Let the wind come"],
+  still: ["Let the wind come"],
   aiming: ["Watch again", "Take a clue", toggle, "Lock in the arrow"],
   picking: ["Play", "Watch again", toggle, "Reveal the front"],
-  replay: [toggle, "Next hillside"],
+  revealed: [toggle, "Next hillside"],
   summary: ["Replay Old Iron", "Take a new walk"],
 };
 
@@ -40,7 +48,7 @@ async function tapTwice(player, spot) {
   await player.tap(spot);
   const shown = await player.tab.run(readPage);
   await player.tap(spot);
-  if (performance.now() - start > 450) return false;
+  if (performance.now() - start > slowestDoubleTapMs) return false;
   assert.equal(await player.scrolled(), 0, "the first tap missed");
   assert.deepEqual(await player.tab.run(readPage), shown);
   return true;
@@ -50,7 +58,7 @@ const hit = new Set();
 await withPlayers(async (play) => {
   for (const [stage, names] of Object.entries(movers)) {
     for (const mover of names) {
-      const { from, pageHeight, others } = await play(`${stage}, ${mover}`, phone(width, 1400), async (player) => {
+      const { from, pageHeight, others } = await play(`${stage}, ${mover}`, phone(width, wholePage), async (player) => {
         await player.reach(stage);
         const from = await player.on(mover, (it) => it.getBoundingClientRect().toJSON());
         const pageHeight = await player.on(".game", (it) => it.offsetHeight);
@@ -62,8 +70,8 @@ await withPlayers(async (play) => {
         const left = Math.max(from.left, other.left), right = Math.min(from.right, other.right);
         const spot = [(left + right) / 2, other.y + other.height / 2];
         const scroll = Math.round(from.y + from.height / 2 - spot[1]);
-        const height = Math.min(pageHeight - scroll, 700);
-        if (right - left < 4 || scroll < from.height || height < Math.max(spot[1] + 40, 370)) continue;
+        const height = Math.min(pageHeight - scroll, tallest);
+        if (right - left < 4 || scroll < from.height || height < Math.max(spot[1] + 40, shortest)) continue;
 
         const title = `${stage}, ${mover}, then ${other.name}`;
         const attempt = () => play(title, phone(width, height), async (player) => {

@@ -41,7 +41,7 @@ await withPlayers(async (play) => {
     await player.pressCtrlZ();
     assert.equal(await player.picked(), "B");
     await player.press("Reveal the front");
-    assert.equal(await player.on(".total", (it) => it.textContent), "100 points");
+    assert.equal(await player.text(".total"), "100 points");
   });
 
   for (const [name, isLocked] of drags) {

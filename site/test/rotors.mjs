@@ -2,7 +2,7 @@
 // No rotor's heading reveals the wind. With motion on, every turbine of one size has to look and
 // move just like every other, on every hillside and at every stage.
 import assert from "node:assert/strict";
-import { lookAtWalks } from "./parts/browser.mjs";
+import { lookAtWalks } from "./parts/player.mjs";
 
 // Each of the five hillsides gets a wind from each quarter in these.
 const walks = [1, 2, 3, 4, 5, 6, 7, 8];
@@ -43,8 +43,9 @@ function measureTurbines() {
   });
 }
 
+const stages = ["still", "watching", "aiming", "picking", "revealed"];
 const usual = new Map();
-for (const { where, found } of await lookAtWalks(walks, measureTurbines)) {
+for (const { where, found } of await lookAtWalks(walks, measureTurbines, stages)) {
   assert.ok(found.length >= 6, `${where}: turbines are missing`);
   for (const turbine of found) {
     const kind = `${turbine.state} ${turbine.weight}`;

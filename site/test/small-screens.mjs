@@ -53,7 +53,7 @@ await withPlayers(async (play) => {
     await play(`one finger plays a hillside at ${width} by ${height}`, phone(width, height), async (player) => {
       await tapOn(player, "Let the wind come");
       assert.ok(await player.on("#farm", isInView), "the hill doesn't fit");
-      await player.slide("Time", 9999);
+      await player.dragClockToEnd();
       const starts = await player.tab.run(() => [...document.querySelectorAll(".time")].filter((it) => {
         const box = it.getBoundingClientRect();
         return box.top >= 0 && box.bottom <= innerHeight;
@@ -62,12 +62,12 @@ await withPlayers(async (play) => {
 
       await player.swipe([await player.pointOn("#farm", 0.2)], [await player.pointOn("#farm", 0.8)]);
       for (const name of ["Lock in the arrow", "Turbine B", "Reveal the front"]) await tapOn(player, name);
-      assert.match(await player.on(".verdict", (it) => it.textContent), /You drew 270°/);
-      assert.equal(await player.on(".total", (it) => it.textContent), "70 points");
+      assert.match(await player.text(".verdict"), /You drew 270°/);
+      assert.equal(await player.text(".total"), "70 points");
     });
   }
 
-  for (const stage of ["calm", "aiming", "picking", "replay", "summary"]) {
+  for (const stage of ["still", "aiming", "picking", "revealed", "summary"]) {
     await play(`${stage}, on every screen`, phone(320, 300), async (player) => {
       await player.reach(stage);
       for (const [width, height] of widths.flatMap((width) => heights.map((height) => [width, height]))) {
@@ -91,7 +91,7 @@ await withPlayers(async (play) => {
         const answer = await player.answer(), names = await player.tab.run(nameControls);
         for (const name of [...names, names[0]]) await swipeTo(player, name);
         assert.deepEqual(await player.answer(), answer);
-        if (stage !== "calm") return;
+        if (stage !== "still") return;
         await tapOn(player, "How to play");
         for (const name of await player.tab.run(nameControls)) await swipeTo(player, name);
       });

@@ -3,7 +3,7 @@
 // depends on the farm. This takes those parts out of the markup, and what's left has to be the same
 // in every walk. What the turbines' places give away is measured in src/rules/hints.tests.
 import assert from "node:assert/strict";
-import { lookAtWalks } from "./parts/browser.mjs";
+import { lookAtWalks } from "./parts/player.mjs";
 
 const walks = [1, 2, 3, 4, 5, 6, 7, 8];
 

@@ -30,7 +30,7 @@ await withPlayers(async (play) => {
       await player.skipGust();
       const read = async () => ({
         answer: await player.answer(),
-        clock: await player.on(".clock", (it) => it.textContent),
+        clock: await player.text(".clock"),
         thumb: await player.on(slider, (it) => it.value),
       });
 

@@ -71,7 +71,7 @@ await withPlayers(async (play) => {
     }
   });
 
-  for (const stage of ["calm", "aiming", "picking", "replay", "summary"]) {
+  for (const stage of ["still", "aiming", "picking", "revealed", "summary"]) {
     const isAnswering = stage === "aiming" || stage === "picking";
     for (const [way, use] of Object.entries(twoFingers).slice(0, isAnswering ? undefined : 1)) {
       await play(`${stage}, two fingers: ${way}`, screen, async (player) => {

@@ -1,5 +1,5 @@
-// Plays the built site in Chromium, for what a page test can't see: its CSS animations stand still,
-// and it has no way to read the whole of the markup.
+// Serves the built site, and drives Chromium through DevTools. It knows nothing of the game, which
+// player.mjs plays.
 import { spawn } from "node:child_process";
 import { once } from "node:events";
 import { mkdtempSync, readFileSync, rmSync } from "node:fs";
@@ -42,52 +42,6 @@ function connect(chromium) {
   };
 
   return { send, heard };
-}
-
-const everyStage = ["still", "watching", "aiming", "picking", "revealed"];
-
-// This runs in the page. It returns what `look` finds at these stages of each hillside.
-async function playWalk(look, stages) {
-  const find = async (selector, text = "") => {
-    for (let tries = 0; tries < 3000; tries++) {
-      const found = [...document.querySelectorAll(selector)].find((it) => it.textContent.includes(text));
-      if (found) return found;
-      await new Promise((resolve) => setTimeout(resolve, 10));
-    }
-    throw new Error(`never saw ${selector} ${text}`);
-  };
-
-  const click = async (selector, text) => (await find(`${selector}:enabled`, text)).click();
-  const slide = async (label, share) => {
-    const slider = await find(`[aria-label='${label}']:enabled`);
-    slider.value = Math.round(Number(slider.min) + share * (slider.max - slider.min));
-    slider.dispatchEvent(new Event("input", { bubbles: true }));
-    await new Promise(requestAnimationFrame);
-  };
-
-  const looks = [];
-  for (let hillside = 1; hillside <= 5; hillside++) {
-    const record = (stage) => stages.includes(stage) && looks.push({ hillside, stage, found: look() });
-    await find(".eyebrow", `Hillside ${hillside} of 5`);
-    record("still");
-    await click("button", "Let the wind come");
-    await slide("Time", 0.6);
-    record("watching");
-    await slide("Time", 1);
-    await slide("Wind from", 0.5);
-    record("aiming");
-    await click("button", "Lock in the arrow");
-    await click("[aria-label='Turbine A']");
-    await find(".picked");
-    record("picking");
-    await click("button", "Reveal the front");
-    await find(".paint");
-    await slide("Time", 1);
-    record("revealed");
-    if (hillside < 5) await click("button", "Next hillside");
-  }
-
-  return looks;
 }
 
 // Calls `use` with a function that opens a blank tab, in a browser that lasts until it returns.
@@ -139,28 +93,4 @@ async function openTab(browser, origin) {
   };
 
   return { send, visit, run, heard: browser.heard, close: () => browser.send("Target.closeTarget", { targetId }) };
-}
-
-// Plays each walk, and calls `look` in the page at each stage. It may use nothing from outside itself.
-export function lookAtWalks(numbers, look, stages = everyStage) {
-  return withBrowser(async (openTab) => {
-    const looks = [];
-    for (const number of numbers) {
-      const tab = await openTab();
-      const features = [{ name: "prefers-reduced-motion", value: "no-preference" }];
-      await tab.send("Emulation.setEmulatedMedia", { features });
-      await tab.visit(`/?walk=${number}`);
-      const found = await tab.run(playWalk, look, stages).catch((error) => {
-        throw new Error(`walk ${number}: ${error.message}`);
-      });
-
-      for (const it of found) {
-        looks.push({ ...it, where: `walk ${number}, hillside ${it.hillside}, ${it.stage}` });
-      }
-
-      await tab.close();
-    }
-
-    return looks;
-  });
 }

@@ -1,5 +1,7 @@
-// Plays with real fingers and a real mouse, for what a page test can't do: a zoom that lasts, a
-// release outside the window, and a page that Back really wakes. Points are [x, y] on the screen.
+// Plays the built site, for what a page test can't do: a zoom that lasts, a release outside the
+// window, a page that Back really wakes, rotors that spin, and reading the whole of the markup.
+// Points are [x, y] on the screen.
+import assert from "node:assert/strict";
 import { setTimeout as sleep } from "node:timers/promises";
 import { withBrowser } from "./browser.mjs";
 
@@ -43,40 +45,72 @@ class Player {
 
   // These set the scene, with no pointer.
   async press(...names) {
-    for (const name of names) await this.on(name, (it) => it.click());
+    for (const name of names) {
+      await this.on(name, (it, name) => {
+        if (it.disabled) throw new Error(`${name} is disabled`);
+        it.click();
+      }, name);
+    }
   }
 
-  async slide(name, value) {
-    await this.on(name, (it, value) => {
-      it.value = value;
+  // The slider goes to this notch, or to the one that a function picks between its two ends.
+  async slide(name, notch) {
+    await this.on(name, (it, notch) => {
+      if (it.disabled) throw new Error(`${it.ariaLabel} is disabled`);
+      it.value = typeof notch === "function" ? notch(Number(it.min), Number(it.max)) : notch;
       it.dispatchEvent(new Event("input", { bubbles: true }));
-    }, value);
+    }, notch);
+  }
+
+  dragClockToEnd() {
+    return this.slide("Time", (first, last) => last);
   }
 
   async skipGust() {
     await this.press("Let the wind come");
-    await this.slide("Time", 9999);
+    await this.dragClockToEnd();
+  }
+
+  // Plays the whole walk, and stops at each stage of each hillside, and then at the summary. A
+  // hillside's stages are the phases in src/rules/round.stet. It takes one clue, on `clueOn`.
+  async *walk({ clueOn } = {}) {
+    for (let hillside = 1; hillside <= 5; hillside++) {
+      assert.equal(await this.text(".eyebrow"), `Hillside ${hillside} of 5`);
+      yield { hillside, stage: "still" };
+      await this.press("Let the wind come");
+      yield { hillside, stage: "watching" };
+      await this.dragClockToEnd();
+      await this.slide("Wind from", 14);
+      if (hillside === clueOn) await this.press("Take a clue");
+      yield { hillside, stage: "aiming" };
+      await this.press("Lock in the arrow", "Turbine C");
+      assert.equal(await this.picked(), "C");
+      yield { hillside, stage: "picking" };
+      await this.press("Reveal the front");
+      await this.on(".paint", () => {});
+      yield { hillside, stage: "revealed" };
+      await this.press(hillside < 5 ? "Next hillside" : "See how you did");
+    }
+
+    yield { stage: "summary" };
   }
 
   // The stages before the summary are those of Old Iron, whose first clue has a switch.
   async reach(stage) {
-    for (let hillside = 1; hillside <= 5; hillside++) {
-      const isThere = (name) => hillside === 2 && stage === name;
-      if (isThere("calm")) return;
-      await this.skipGust();
-      await this.slide("Wind from", 14);
-      if (hillside === 2) await this.press("Take a clue");
-      if (isThere("aiming")) return;
-      await this.press("Lock in the arrow", "Turbine C");
-      if (isThere("picking")) return;
-      await this.press("Reveal the front");
-      if (isThere("replay")) return;
-      await this.press(hillside < 5 ? "Next hillside" : "See how you did");
+    const oldIron = 2;
+    for await (const at of this.walk({ clueOn: oldIron })) {
+      if (at.stage === stage && (at.hillside === oldIron || stage === "summary")) return;
     }
+
+    throw new Error(`there's no stage called ${stage}`);
+  }
+
+  text(name) {
+    return this.on(name, (it) => it.textContent);
   }
 
   reading() {
-    return this.on(".reading", (it) => it.textContent);
+    return this.text(".reading");
   }
 
   picked() {
@@ -206,18 +240,18 @@ class Player {
 export const phone = (width, height) => ({ width, height, isPhone: true });
 export const desktop = { width: 1280, height: 800, isPhone: false };
 
-// Gives `use` a function that takes steps in a new tab, on the calm of walk 7. The tab has been to
-// `earlierPages` first. If the steps fail, so does the script, once it has tried the rest.
+// Gives `use` a function that takes steps in a new tab, at the start of a walk. The tab has been
+// to `earlierPages` first. If the steps fail, so does the script, once it has tried the rest.
 export function withPlayers(use, earlierPages = []) {
-  return withBrowser((openTab) => use(async (title, screen, steps) => {
+  return withBrowser((openTab) => use(async (title, screen, steps, { walk = 7, hasMotion = false } = {}) => {
     const player = new Player(await openTab());
     await player.resize(screen);
     await player.tab.send("Emulation.setTouchEmulationEnabled", { enabled: screen.isPhone, maxTouchPoints: 5 });
 
     // Still rotors are much quicker to draw.
-    const features = [{ name: "prefers-reduced-motion", value: "reduce" }];
+    const features = [{ name: "prefers-reduced-motion", value: hasMotion ? "no-preference" : "reduce" }];
     await player.tab.send("Emulation.setEmulatedMedia", { features });
-    for (const path of [...earlierPages, "/?walk=7"]) await player.tab.visit(path);
+    for (const path of [...earlierPages, `/?walk=${walk}`]) await player.tab.visit(path);
     try {
       return await steps(player);
     } catch (error) {
@@ -227,4 +261,28 @@ export function withPlayers(use, earlierPages = []) {
       await player.tab.close();
     }
   }));
+}
+
+// Plays each walk with motion on, and returns what `look` finds in the page at these stages of each
+// hillside. It may use nothing from outside itself.
+export async function lookAtWalks(walks, look, stages) {
+  // A small window is quicker to draw.
+  const screen = { ...desktop, width: 780, height: 440 }, looks = [];
+  await withPlayers(async (play) => {
+    for (const walk of walks) {
+      await play(`walk ${walk}`, screen, async (player) => {
+        for await (const { hillside, stage } of player.walk()) {
+          if (!stages.includes(stage)) continue;
+
+          // Some turbines are turning part of the way through the gust, and all by the replay's end.
+          if (stage === "watching") await player.slide("Time", (first, last) => Math.round(first + 0.6 * (last - first)));
+          if (stage === "revealed") await player.dragClockToEnd();
+          const where = `walk ${walk}, hillside ${hillside}, ${stage}`;
+          looks.push({ hillside, stage, where, found: await player.tab.run(look) });
+        }
+      }, { walk, hasMotion: true });
+    }
+  });
+
+  return looks;
 }
