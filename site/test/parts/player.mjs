@@ -183,7 +183,7 @@ class Player {
     await this.touch("touchEnd");
   }
 
-  // `buttons` are those that are down afterward: 1 for the main one, plus 2 for the right.
+  // `buttons` are those that are down afterward: 1 for the main one, plus 2 for the right and 4 for the middle.
   async mouse(type, [x, y], buttons, button = buttons ? "left" : "none") {
     await this.tab.send("Input.dispatchMouseEvent", { type, x, y, button, buttons, clickCount: 1 });
     await this.settle();
