@@ -1,6 +1,5 @@
 // The state of the game, and all that can change it.
 import router
-import storage
 import ./rules/clues { Clue }
 import ./rules/compass { Bearing }
 import ./rules/hillsides { Hillside }
@@ -11,24 +10,12 @@ import ./rules/planting { WalkNumber }
 import ./rules/round as rounds
 import ./rules/score { Pick }
 import ./rules/starts
-import ./rules/walk { Walk }
 import ./rules/working as workings { Working }
+import ./saving
 import ./scene/arrows { Placement }
 
-// An earlier release kept just one walk, and a tab may have been open since then.
-live old_walk = storage.slot<Walk?>("walk", none, area: :tab)
-
-// Each tab has walks of its own, which outlast a reload. The game goes on if they can't be saved.
-// Back can wake an earlier page in the same tab, which then has to catch up with the later one.
-live logbook = storage.slot(
-  "logbook",
-  Logbook(@old_walk.value),
-  area: :tab,
-  shows_notice: false,
-  on.outside_change: resume(),
-)
-
-live saved_best = storage.slot("best", 0, shows_notice: false)
+// A page that finds a newer logbook goes to where the walk has got to in that one.
+live logbook = saving.tab_logbook(on.newer: resume())
 
 var number = linked_number() else @logbook.value.latest else random_number()
 pub live walk = @logbook.value.walk(@number)
@@ -38,6 +25,9 @@ pub var shows_summary = @walk.ahead() is none
 pub var shows_working = false
 var prefers_arrivals = true
 var moves_made = Moves<Placement>.new()
+
+// How many times a round has been opened afresh.
+var visits = 0
 
 // A round can't change its own farm or answer, but the functions here replace it. The one on show
 // is always this hillside's, and it's revealed just if the walk has its answer.
@@ -63,7 +53,6 @@ tested claim not @can_undo or @is_answering
 // Only the claim reads this, which would otherwise plant the farm again on every frame of a test.
 live planted = planting.plant(@walk.number, @hillside)
 
-pub live best = @saved_best.value
 pub live scores = @walk.scores()
 pub live total = @scores.sum(result => result.points())
 pub live clue_total = @scores.sum(result => result.clues.size)
@@ -177,28 +166,31 @@ pub fn take_back(place: Placement) -> Placement? {
   earlier = try @moves_made.take_back(on_show)
   @round.aim(earlier.arrow)
   @round.choose(earlier.pick)
-  (walked, asked) = (@number, @hillside)
-  if earlier.pick is none { @logbook.change(it => it.drop_pick(walked, asked)) }
+  if earlier.pick is none {
+    save((it, number, hillside) => it.drop_pick(number, hillside))
+  }
+
   keep_draft()
   earlier.place
 }
 
+// Saves what the player has done on the hillside that's on show. A page that Back woke may catch up
+// in the middle of this, and so come to another. The change is still offered for the hillside that
+// the player saw, and the round is then opened again, to show whether the logbook took it.
+fn save(change: pure fn(edit Logbook, WalkNumber, Hillside)) {
+  (seen_walk, seen_hillside, visits_before) = (@number, @hillside, @visits)
+  @logbook.change(it => change(edit it, seen_walk, seen_hillside))
+  if @visits != visits_before { visit(@hillside) }
+}
+
 fn keep_draft() {
   draft = @round.draft() else return
-  (walked, asked) = (@number, @hillside)
-  @logbook.change(it => it.keep_draft(walked, asked, draft))
-
-  // Saving may find a newer logbook and resume from it, before that has taken or refused the draft.
-  if @round.draft() != draft { resume() }
+  save((it, number, hillside) => it.keep_draft(number, hillside, draft))
 }
 
 pub fn take_clue(clue: Clue) {
   if @offered_clue != clue { return }
-  (walked, asked) = (@number, @hillside)
-  @logbook.change(it => it.take_clue(walked, asked, clue))
-
-  // Saving may find a newer logbook and resume from it, before that has the clue.
-  if @round.phase == :still { resume() }
+  save((it, number, hillside) => it.take_clue(number, hillside, clue))
   show_hillside()
 }
 
@@ -217,15 +209,13 @@ pub fn show_working(is_on: Bool) {
 
 pub fn reveal_front() {
   guess = @round.reveal_front() else return
-  (walked, answered) = (@number, @hillside)
-  @logbook.change(it => it.record(walked, answered, guess))
+  answered = @hillside
+  save((it, number, hillside) => it.record(number, hillside, guess))
 
-  // Saving may find a newer logbook and resume from it, so the replay is shown only afterward.
+  // A page that Back woke gets no replay of an answer that the logbook has refused.
   if @walk.guesses.get(Int(answered)) == guess { visit(answered) }
-  if @walk.ahead() is none { record_best(@total) }
+  if @walk.ahead() is none { saving.record_total(@total) }
 }
-
-fn record_best(total: Int) { @saved_best.change(it => it = max(it, total)) }
 
 // Goes on from a replay, to the next hillside or to the summary.
 pub fn walk_on() {
@@ -244,6 +234,7 @@ fn resume() {
 }
 
 pub fn visit(hillside: Hillside) {
+  @visits += 1
   @hillside = hillside
   @round = @logbook.value.round_on(@number, hillside)
   @shows_working = false

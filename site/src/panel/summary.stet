@@ -5,6 +5,7 @@ import ../rules/hillsides { Hillside }
 import ../rules/planting
 import ../rules/pull
 import ../rules/score { Score }
+import ../saving
 import ../scene/fan
 import ../words
 import ./sharing { ShareButton }
@@ -24,7 +25,7 @@ pub view Summary() {
   </hgroup>
   <p class="final"><b>"{game.total}"</b>" of {Hillside.all.size * score.full_points} points"</p>
   <p class="best">
-    if game.total >= game.best { "That's your best yet." } else { "Your best is {game.best}." }
+    if game.total >= saving.best { "That's your best yet." } else { "Your best is {saving.best}." }
     " Pick a hillside to replay."
   </p>
   <ol class="legs">
