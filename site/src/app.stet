@@ -1,6 +1,7 @@
 import icons { Icon }
 import widgets/shortcuts
 import widgets/toasts
+import ./clock
 import ./double_press
 import ./game
 import ./help
@@ -24,7 +25,7 @@ fn press_key(event: KeyEvent) {
   command = @listener.press(event, help.commands) else return
   if event.repeat { return }
   match command {
-    :play => game.play_or_pause()
+    :play => clock.play_or_pause()
     :pick(pick) => moving.choose(pick)
     :undo => if not @shows_help { moving.undo() }
     :help => open_help()

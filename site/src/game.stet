@@ -1,5 +1,5 @@
 // The state of the game, and all that can change it.
-import router
+import ./address
 import ./rules/clues { Clue }
 import ./rules/compass { Bearing }
 import ./rules/hillsides { Hillside }
@@ -7,27 +7,24 @@ import ./rules/logbook as logbooks { Logbook }
 import ./rules/moves { Attempt, Moves, Question }
 import ./rules/panning
 import ./rules/planting { WalkNumber }
-import ./rules/round as rounds
 import ./rules/score { Pick }
 import ./rules/starts
-import ./rules/working as workings { Working }
 import ./saving
 import ./scene/arrows { Placement }
+import ./scrolling
 
 // A page that finds a newer logbook goes to where the walk has got to in that one.
 live logbook = saving.tab_logbook(on.newer: resume())
 
-var number = linked_number() else @logbook.value.latest else random_number()
+var number = address.linked_walk() else @logbook.value.latest else random_number()
 pub live walk = @logbook.value.walk(@number)
 pub var hillside = @walk.ahead() else Hillside.spur
 pub var round = @logbook.value.round_on(@number, @hillside)
 pub var shows_summary = @walk.ahead() is none
-pub var shows_working = false
-var prefers_arrivals = true
 var moves_made = Moves<Placement>.new()
 
 // How many times a round has been opened afresh.
-var visits = 0
+pub var visits = 0
 
 // A round can't change its own farm or answer, but the functions here replace it. The one on show
 // is always this hillside's, and it's revealed just if the walk has its answer.
@@ -43,9 +40,6 @@ tested claim match @logbook.value.locked_arrow(@number, @hillside) {
   some(bearing) => @round.shows_hidden() and @round.arrow == bearing
   none => not @round.shows_hidden()
 }
-
-// No clue shows before the gust has been watched.
-tested claim @shown_clues.is_empty() or @has_watched
 
 // A replay has nothing to take back.
 tested claim not @can_undo or @is_answering
@@ -66,19 +60,6 @@ pub live shows_hidden = @round.shows_hidden()
 pub live pan = panning.pan_of(@round)
 pub live seen_starts = starts.seen_in_order(@farm)
 pub live hidden_starts = starts.hidden_starts(@farm)
-pub live zero = rounds.first_start(@farm)
-
-pub live readings = workings.readings_of(@farm)
-pub live working = Working.of(@readings)
-pub live taken_clues = @walk.clues_on(@hillside)
-pub live shown_clues = @walk.clues_shown(@hillside, @shows_working)
-pub live shows_arrivals = @prefers_arrivals and @shown_clues.has(:arrivals)
-
-pub live offered_clue = if @phase == :aiming {
-  clues.next_clue(@farm.seen, @taken_clues)
-} else {
-  none
-}
 
 live question = Question {
   walk: @number,
@@ -88,14 +69,6 @@ live question = Question {
 
 pub live can_undo = @moves_made.can_take_back(@question)
 
-// The time that the page's clock shows.
-pub live now = @round.clock - @zero
-
-fn linked_number() -> WalkNumber? {
-  text = try router.query("walk")
-  WalkNumber.of(try text.to_int())
-}
-
 // A walk that hasn't been played here, as long as there's one left.
 fn random_number() -> WalkNumber {
   unplayed = @logbook.value.unplayed()
@@ -103,35 +76,22 @@ fn random_number() -> WalkNumber {
   unplayed[Random.below(unplayed.size)]
 }
 
-// The address always names the walk, so that a reload or Back comes to the same one.
-task name_walk {
+task open_walk {
   restart on @number
 
   opened = @number
   @logbook.change(it => it.open(opened))
-  if linked_number() != opened { router.replace("?walk={opened}") }
+  address.name_walk(opened)
 }
 
-// On a phone the buttons are below the hillside, which has to be in view for what they set off.
-fn show_hillside() { Window.scroll("html", 0, 0) }
-
-fn play() {
-  @round.play()
-  show_hillside()
-}
-
-pub fn play_or_pause() {
-  if @round.is_playing { @round.stop() } else { play() }
-}
-
-pub fn watch_again() {
-  @round.seek(@round.opening())
-  play()
-}
+// clock.stet works the round's clock through these.
+pub fn play() { @round.play() }
 
 pub fn pause() { @round.stop() }
 
-pub fn seek(time: Int) { @round.seek(@zero + time) }
+pub fn seek(clock: Int) { @round.seek(clock) }
+
+pub fn advance(elapsed: Int) { @round.advance(elapsed) }
 
 pub fn aim(bearing: Bearing?) {
   @round.aim(bearing)
@@ -141,7 +101,7 @@ pub fn aim(bearing: Bearing?) {
 pub fn lock_arrow() {
   @round.lock_arrow()
   keep_draft()
-  show_hillside()
+  scrolling.show_hillside()
 }
 
 pub fn choose(pick: Pick) {
@@ -189,22 +149,7 @@ fn keep_draft() {
 }
 
 pub fn take_clue(clue: Clue) {
-  if @offered_clue != clue { return }
   save((it, number, hillside) => it.take_clue(number, hillside, clue))
-  show_hillside()
-}
-
-pub fn show_arrivals(is_on: Bool) {
-  @prefers_arrivals = is_on
-  show_hillside()
-}
-
-pub fn show_working(is_on: Bool) {
-  // Answers and clues are in the logbook, and every change to that is saved.
-  claim never uses Storage
-
-  @shows_working = is_on
-  show_hillside()
 }
 
 pub fn reveal_front() {
@@ -237,22 +182,6 @@ pub fn visit(hillside: Hillside) {
   @visits += 1
   @hillside = hillside
   @round = @logbook.value.round_on(@number, hillside)
-  @shows_working = false
-  @prefers_arrivals = true
   @moves_made = Moves<Placement>.new()
-  show_hillside()
-}
-
-// A hidden tab gets no frames, so a long gap counts as a short one, and no start is missed.
-const longest_frame_ms = 100.0
-
-task run_clock {
-  run while @round.is_playing
-
-  var last_frame = await Window.next_frame()
-  loop {
-    frame = await Window.next_frame()
-    @round.advance((min(frame - last_frame, longest_frame_ms) * 1000.0).round().to_int_clamped())
-    last_frame = frame
-  }
+  scrolling.show_hillside()
 }

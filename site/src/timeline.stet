@@ -1,5 +1,6 @@
 // The clock under the hillside, which can be paused and dragged, with a mark for each start.
 import icons { Icon }
+import ./clock
 import ./game
 import ./rules/score { Pick }
 import ./rules/starts { nearest_tenth, tenth }
@@ -7,12 +8,12 @@ import ./slider { Slider }
 import ./words
 
 // The slider counts in tenths of a second, from the first start.
-live earliest = nearest_tenth(game.round.opening() - game.zero)
-live latest = nearest_tenth(game.round.closing() - game.zero)
+live earliest = nearest_tenth(game.round.opening() - clock.zero)
+live latest = nearest_tenth(game.round.closing() - clock.zero)
 
 // The last notch may have been rounded down, but it still has to reach the end.
 fn slide_to(notch: Int) {
-  game.seek(if notch < @latest { notch * tenth } else { game.round.closing() - game.zero })
+  clock.set_to(if notch < @latest { notch * tenth } else { game.round.closing() - clock.zero })
 }
 
 pub view Timeline() {
@@ -20,12 +21,12 @@ pub view Timeline() {
   live label = if game.round.is_playing { "Pause" } else { "Play" }
 
   <div class="timeline dark">
-    <button class="icon" aria-label={@label} title={@label} on.click={game.play_or_pause()}>
+    <button class="icon" aria-label={@label} title={@label} on.click={clock.play_or_pause()}>
       <Icon name={if game.round.is_playing { icons.pause } else { icons.play }}/>
     </button>
     <div class="track">
       for i, start in game.seen_starts key i {
-        if game.now >= start.time or game.has_watched {
+        if clock.now >= start.time or game.has_watched {
           <Mark
             name="{i + 1}"
             time={start.time}
@@ -37,16 +38,16 @@ pub view Timeline() {
       if game.round.is_revealed() { <HiddenMarks/> }
       <Slider
         aria-label="Time"
-        aria-valuetext="{words.tenths(game.now)} seconds"
+        aria-valuetext="{words.tenths(clock.now)} seconds"
         min={@earliest}
         max={@latest}
         disabled={@is_still}
-        notch={nearest_tenth(game.now)}
+        notch={nearest_tenth(clock.now)}
         on.slide={slide_to(value)}
       />
     </div>
     <p class="clock">
-      if @is_still { "Calm" } else { "{words.tenths(game.now)} s" }
+      if @is_still { "Calm" } else { "{words.tenths(clock.now)} s" }
     </p>
   </div>
 }
@@ -70,7 +71,7 @@ view Mark(name: Str, time: Int, is_raised: Bool, ...span) {
   <span
     class="mark"
     class.raised={is_raised}
-    class.passed={game.now >= time}
+    class.passed={clock.now >= time}
     style.left="{percent.round_to(2)}%"
     ...
   >

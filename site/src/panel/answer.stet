@@ -1,5 +1,6 @@
 // The two steps of an answer. The arrow and the pick can each be given here or on the hillside.
 import icons { Icon }
+import ../clock
 import ../game
 import ../moving
 import ../rules/compass { Bearing, Turn }
@@ -33,7 +34,7 @@ pub view Answer() {
     </button>
   }
   <div class="pair">
-    <button on.click={game.watch_again()}><Icon name={icons.repeat}/>"Watch again"</button>
+    <button on.click={clock.watch_again()}><Icon name={icons.repeat}/>"Watch again"</button>
     <button disabled={not game.can_undo} on.click={moving.undo()}>
       <Icon name={icons.undo_2}/>"Undo"
     </button>

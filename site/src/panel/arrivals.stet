@@ -1,14 +1,14 @@
 // The first clue's sums, for each turbine in view, and the switch between starts and arrivals.
 import fields
 import extra/data_table
-import ../game
+import ../solving
 import ../words
 
 data Row { number: Int, start: Int, delay: Int, arrival: Int }
 Row is fields.Fields
 
 pub view Arrivals() {
-  live rows = game.readings.map(it => Row {
+  live rows = solving.readings.map(it => Row {
     number: it.number,
     start: it.start,
     delay: it.turbine.weight.delay,
@@ -28,8 +28,8 @@ pub view Arrivals() {
     <input
       type="checkbox"
       role="switch"
-      checked={game.shows_arrivals}
-      on.change={game.show_arrivals(checked)}
+      checked={solving.shows_arrivals}
+      on.change={solving.show_arrivals(checked)}
     />
     "Show arrivals on the hill"
   </label>

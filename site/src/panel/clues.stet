@@ -1,25 +1,25 @@
 // The next clue with its price, and what those that have been taken say.
 import icons { Icon }
-import ../game
 import ../rules/clues { Clue }
 import ../rules/working { Reading, Working }
+import ../solving
 import ../words
 import ./arrivals { Arrivals }
 
 pub view Clues() {
   // This takes the focus when the last clue's button goes.
   <div class="clues" tabindex="-1">
-    if game.offered_clue is some(clue) { <Offer clue={clue}/> }
+    if solving.offered_clue is some(clue) { <Offer clue={clue}/> }
     <p class="sr-only announcement" role="status">
-      if game.shown_clues.last() is some(clue) { "{clue.title}. {spoken(clue)}" }
+      if solving.shown_clues.last() is some(clue) { "{clue.title}. {spoken(clue)}" }
     </p>
     // The newest is first, so that it shows just below the button, which stays where it was.
-    for clue in game.shown_clues.reversed() { <Account clue={clue}/> }
+    for clue in solving.shown_clues.reversed() { <Account clue={clue}/> }
   </div>
 }
 
 fn buy(clue: Clue, event: PointerEvent) {
-  if event.click_count < 2 { game.take_clue(clue) }
+  if event.click_count < 2 { solving.take_clue(clue) }
 }
 
 view Offer(clue: Clue) {
@@ -37,7 +37,7 @@ view Offer(clue: Clue) {
 pub view Account(clue: Clue) {
   <div class="account about-{clue.name}">
     <h3>{clue.title}</h3>
-    <p>{sentence(clue, game.working)}</p>
+    <p>{sentence(clue, solving.working)}</p>
     if clue == :arrivals { <Arrivals/> }
   </div>
 }
@@ -57,6 +57,6 @@ fn named(reading: Reading) -> Text {
 
 // A table isn't announced well, so its arrivals are read out as a list.
 fn spoken(clue: Clue) -> Text {
-  if clue != :arrivals { return sentence(clue, game.working) }
-  "The wind reached {game.readings.map(named).join(", ")}."
+  if clue != :arrivals { return sentence(clue, solving.working) }
+  "The wind reached {solving.readings.map(named).join(", ")}."
 }

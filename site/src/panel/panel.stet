@@ -1,5 +1,6 @@
 // What to do next, beside the hillside.
 import icons { Icon }
+import ../clock
 import ../game
 import ../rules/hillsides { Hillside }
 import ../rules/turbine { Weight }
@@ -45,7 +46,7 @@ view Invitation() {
     <li><b>"Draw"</b>" the way the wind went, and lock it in."</li>
     <li><b>"Predict"</b>" which turbine in the fog wakes next."</li>
   </ol>
-  <button class="primary cue" on.click={game.play_or_pause()}>
+  <button class="primary cue" on.click={clock.play_or_pause()}>
     <Icon name={icons.wind}/>"Let the wind come"
   </button>
 }

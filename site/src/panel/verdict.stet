@@ -3,6 +3,7 @@ import icons { Icon }
 import ../game
 import ../rules/clues
 import ../rules/score { Guess, Score }
+import ../solving
 import ../words
 import ./gauge { Gauge }
 
@@ -15,7 +16,7 @@ table praise(miss: Int) -> Str {
 }
 
 pub view Verdict(guess: Guess) {
-  live result = score.judge(game.farm, guess, game.taken_clues)
+  live result = score.judge(game.farm, guess, solving.taken_clues)
 
   <div class="verdict" role="status">
     <p class="headline">

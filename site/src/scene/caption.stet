@@ -1,5 +1,6 @@
 // A line in the sky that says what to do on the hillside, or what's drawn there.
 import ../game
+import ../solving
 
 pub view Caption() {
   match game.phase {
@@ -25,7 +26,7 @@ view Prompt() {
 
 view Key() {
   <p class="caption">
-    if game.shows_working {
+    if solving.shows_working {
       <span class="swatch for-string">"The string"</span>
       <span class="swatch for-knot">"From the knot to the witness"</span>
     } else {

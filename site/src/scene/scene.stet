@@ -1,6 +1,8 @@
 // The hillside. The land is a picture of its own, so that a turning rotor doesn't repaint it.
+import ../clock
 import ../game
 import ../rules/score { Pick }
+import ../solving
 import ../words
 import ./arrows
 import ./caption { Caption }
@@ -38,10 +40,10 @@ pub view Scene() {
         <path d={frame.hill} transform="translate({-game.pan.east} {-game.pan.south})"/>
       </clipPath>
       if game.phase is :revealed(guess) {
-        <Paint front={game.farm.front} clock={game.round.clock} zero={game.zero}/>
-        if not game.shows_working { <Fan farm={game.farm} drawn={guess.bearing}/> }
+        <Paint front={game.farm.front} clock={game.round.clock} zero={clock.zero}/>
+        if not solving.shows_working { <Fan farm={game.farm} drawn={guess.bearing}/> }
       }
-      <string.Lines working={game.working} shown={game.shown_clues}/>
+      <string.Lines working={solving.working} shown={solving.shown_clues}/>
       if game.is_answering and game.round.arrow is some(bearing) {
         <g clip-path="url(#hill)">
           <arrows.Sketch bearing={bearing} placement={sketching.placement}/>
@@ -49,7 +51,7 @@ pub view Scene() {
       }
       if game.shows_hidden { <HiddenTurbines/> }
       <SeenTurbines/>
-      <string.Marks working={game.working} shown={game.shown_clues}/>
+      <string.Marks working={solving.working} shown={solving.shown_clues}/>
       // The labels come last, so that no rotor covers one.
       if game.shows_hidden { <HiddenLabels/> }
       <SeenLabels/>
@@ -72,7 +74,7 @@ view SeenLabels() {
     <labels.SeenLabel
       start={start}
       order={i + 1}
-      arrival={if game.shows_arrivals { game.readings[i].arrival() } else { none }}
+      arrival={if solving.shows_arrivals { solving.readings[i].arrival() } else { none }}
       is_turning={game.round.is_turning(start.turbine)}
     />
   }
