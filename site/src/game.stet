@@ -1,16 +1,17 @@
-// The state of the game, and all that can change it.
+// The walk, the hillside and the round that are on show, and all that can change them.
 import ./address
 import ./rules/clues { Clue }
 import ./rules/compass { Bearing }
 import ./rules/hillsides { Hillside }
 import ./rules/logbook as logbooks { Logbook }
-import ./rules/moves { Attempt, Moves, Question }
+import ./rules/moves { Attempt, Question }
 import ./rules/panning
 import ./rules/planting { WalkNumber }
 import ./rules/score { Pick }
 import ./rules/starts
 import ./saving
 import ./scene/arrows { Placement }
+import ./scene/frame { Point }
 import ./scrolling
 
 // A page that finds a newer logbook goes to where the walk has got to in that one.
@@ -21,7 +22,6 @@ pub live walk = @logbook.value.walk(@number)
 pub var hillside = @walk.ahead() else Hillside.spur
 pub var round = @logbook.value.round_on(@number, @hillside)
 pub var shows_summary = @walk.ahead() is none
-var moves_made = Moves<Placement>.new()
 
 // How many times a round has been opened afresh.
 pub var visits = 0
@@ -41,9 +41,6 @@ tested claim match @logbook.value.locked_arrow(@number, @hillside) {
   none => not @round.shows_hidden()
 }
 
-// A replay has nothing to take back.
-tested claim not @can_undo or @is_answering
-
 // Only the claim reads this, which would otherwise plant the farm again on every frame of a test.
 live planted = planting.plant(@walk.number, @hillside)
 
@@ -61,13 +58,26 @@ pub live pan = panning.pan_of(@round)
 pub live seen_starts = starts.seen_in_order(@farm)
 pub live hidden_starts = starts.hidden_starts(@farm)
 
-live question = Question {
+pub live question = Question {
   walk: @number,
   hillside: @hillside,
   locked_arrow: if @shows_hidden { @round.arrow } else { none },
 }
 
-pub live can_undo = @moves_made.can_take_back(@question)
+// This is for an arrow that's made with the slider, and so wasn't drawn anywhere. It's the hill's
+// middle, since the map's is downwind of the farm.
+pub live middle = Placement { head: Point { x: 550.0, y: 380.0 }.on_map(@pan), length: 220.0 }
+
+// Where the arrow lies. Only its bearing is judged or saved, so the round doesn't have this.
+pub var placement = @middle
+
+// The answer on show.
+pub live attempt = Attempt {
+  question: @question,
+  arrow: @round.arrow,
+  pick: @round.pick,
+  place: @placement,
+}
 
 // A walk that hasn't been played here, as long as there's one left.
 fn random_number() -> WalkNumber {
@@ -109,30 +119,29 @@ pub fn choose(pick: Pick) {
   keep_draft()
 }
 
-// The answer on show, with its arrow lying at `place`.
-pub fn attempt(place: Placement) -> Attempt<Placement> {
-  Attempt { question: @question, arrow: @round.arrow, pick: @round.pick, place }
+pub fn place_arrow(placement: Placement) { @placement = placement }
+
+// The arrow's place belongs to one answer.
+task forget_place {
+  restart on @is_answering, @farm
+
+  @placement = @middle
 }
 
-pub fn note_move(before: Attempt<Placement>, after: Attempt<Placement>) {
-  @moves_made.note(before, after)
-}
-
-// Takes back the last move, and returns where the arrow lay before it.
-pub fn take_back(place: Placement) -> Placement? {
-  // A page that Back woke has to catch up first, which forgets moves that are no longer the last.
-  @logbook.read_again()
-  on_show = attempt(place)
-  earlier = try @moves_made.take_back(on_show)
+// Brings back an earlier answer to the same question.
+pub fn restore(earlier: Attempt<Placement>) {
   @round.aim(earlier.arrow)
   @round.choose(earlier.pick)
+  @placement = earlier.place
   if earlier.pick is none {
     save((it, number, hillside) => it.drop_pick(number, hillside))
   }
 
   keep_draft()
-  earlier.place
 }
+
+// Has a page that Back woke find any newer logbook now, without saving anything.
+pub fn catch_up() { @logbook.read_again() }
 
 // Saves what the player has done on the hillside that's on show. A page that Back woke may catch up
 // in the middle of this, and so come to another. The change is still offered for the hillside that
@@ -182,6 +191,5 @@ pub fn visit(hillside: Hillside) {
   @visits += 1
   @hillside = hillside
   @round = @logbook.value.round_on(@number, hillside)
-  @moves_made = Moves<Placement>.new()
   scrolling.show_hillside()
 }

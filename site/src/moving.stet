@@ -1,6 +1,7 @@
 // What counts as one move, and Undo.
 import browser
 import ./game
+import ./history
 import ./rules/moves { Attempt }
 import ./rules/score { Pick }
 import ./scene/arrows { Placement }
@@ -13,15 +14,14 @@ var drag: Drag? = none
 
 // The answer without what a drag is doing to it, since that's no move until the drag ends.
 fn settled() -> Attempt<Placement> {
-  on_show = game.attempt(sketching.placement)
-  if @drag is some(held) { on_show.with_arrow_of(held.start) } else { on_show }
+  if @drag is some(held) { game.attempt.with_arrow_of(held.start) } else { game.attempt }
 }
 
 // Makes a change to the answer, as one move.
 pub fn make(change: fn()) {
   before = settled()
   change()
-  game.note_move(before, settled())
+  history.note(before, settled())
 }
 
 pub fn choose(pick: Pick) { make(() => game.choose(pick)) }
@@ -76,6 +76,5 @@ task forget_drag {
 }
 
 pub fn undo() {
-  if @drag is not none { return }
-  if game.take_back(sketching.placement) is some(place) { sketching.put_back(place) }
+  if @drag is none { history.take_back() }
 }

@@ -2,6 +2,7 @@
 import icons { Icon }
 import ../clock
 import ../game
+import ../history
 import ../moving
 import ../rules/compass { Bearing, Turn }
 import ../rules/ground { Spot }
@@ -35,7 +36,7 @@ pub view Answer() {
   }
   <div class="pair">
     <button on.click={clock.watch_again()}><Icon name={icons.repeat}/>"Watch again"</button>
-    <button disabled={not game.can_undo} on.click={moving.undo()}>
+    <button disabled={not history.can_undo} on.click={moving.undo()}>
       <Icon name={icons.undo_2}/>"Undo"
     </button>
   </div>

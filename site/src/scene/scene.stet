@@ -46,7 +46,7 @@ pub view Scene() {
       <string.Lines working={solving.working} shown={solving.shown_clues}/>
       if game.is_answering and game.round.arrow is some(bearing) {
         <g clip-path="url(#hill)">
-          <arrows.Sketch bearing={bearing} placement={sketching.placement}/>
+          <arrows.Sketch bearing={bearing} placement={game.placement}/>
         </g>
       }
       if game.shows_hidden { <HiddenTurbines/> }

@@ -9,14 +9,9 @@ import ./arrows { Placement }
 import ./frame { Point }
 import ./stroke { Stroke }
 
-// This is for an arrow that's made with the slider, and so wasn't drawn anywhere. It's the hill's
-// middle, since the map's is downwind of the farm.
-live middle = Placement { head: Point { x: 550.0, y: 380.0 }.on_map(game.pan), length: 220.0 }
-
 // A stroke in progress, with what to put back if it's interrupted.
 data Gesture { stroke: Stroke, old_arrow: Bearing?, old_placement: Placement }
 
-pub var placement = @middle
 var gesture: Gesture? = none
 
 fn point_of(event: PointerEvent) -> Point {
@@ -42,7 +37,7 @@ pub fn press(event: PointerEvent) {
   if @gesture is some(gesture) and gesture.stroke.pointer != event.id { return }
   moving.begin_drag(event)
   stroke = Stroke { pointer: event.id, from: point_of(event), to: point_of(event), touched }
-  @gesture = Gesture { stroke, old_arrow: game.round.arrow, old_placement: @placement }
+  @gesture = Gesture { stroke, old_arrow: game.round.arrow, old_placement: game.placement }
 }
 
 // A finger that lands anywhere before the first has drawn anything is the other half of a pinch.
@@ -59,9 +54,9 @@ pub fn drag(event: PointerEvent) {
     // The arrow is drawn in whole units, and a change that can't be seen mustn't count as a move.
     head = Point { x: held.stroke.to.x.round(), y: held.stroke.to.y.round() }
     if game.phase == :picking {
-      if held.stroke.is_drag { @placement.head = head }
+      if held.stroke.is_drag { game.place_arrow(Placement { ..game.placement, head }) }
     } else if drawn is some(bearing) {
-      @placement = Placement { head, length: held.stroke.length().round() }
+      game.place_arrow(Placement { head, length: held.stroke.length().round() })
       game.aim(bearing)
     }
   }
@@ -76,7 +71,7 @@ pub fn release(event: PointerEvent) {
 
 pub fn cancel() {
   held = @gesture.take() else return
-  @placement = held.old_placement
+  game.place_arrow(held.old_placement)
   game.aim(held.old_arrow)
   moving.end_drag(held.stroke.pointer)
 }
@@ -88,17 +83,14 @@ pub fn drop_stroke(pointer: Int) {
 
 fn point_at(spot: Spot) -> Point { Point { x: F64(spot.x), y: F64(spot.y) } }
 
-pub fn is_laid_on(spot: Spot) -> Bool { @placement.head == point_at(spot) }
+pub fn is_laid_on(spot: Spot) -> Bool { game.placement.head == point_at(spot) }
 
 // Does for the keyboard what ending a drag on this spot does. With none, it goes back to the
 // middle.
 pub fn lay_on(spot: Spot?) {
-  moving.make(() => {
-    @placement.head = spot.map(it => point_at(it)) else @middle.head
-  })
+  head = spot.map(it => point_at(it)) else game.middle.head
+  moving.make(() => game.place_arrow(Placement { ..game.placement, head }))
 }
-
-pub fn put_back(place: Placement) { @placement = place }
 
 // A second finger can zoom the page from off the hill too, where `press` doesn't hear it.
 task cancel_at_zoom {
@@ -110,15 +102,9 @@ task cancel_at_zoom {
   cancel()
 }
 
-// A stroke belongs to one step of an answer, and the arrow's place to the whole of it.
+// A stroke belongs to one step of an answer.
 task forget_stroke {
   restart on game.phase, game.farm
 
   @gesture = none
-}
-
-task forget_place {
-  restart on game.is_answering, game.farm
-
-  @placement = @middle
 }
