@@ -9,7 +9,6 @@ import ./moving
 import ./panel/panel { Panel }
 import ./rules/hillsides { Hillside }
 import ./scene/scene { Scene }
-import ./scene/sketching
 import ./timeline { Timeline }
 
 var shows_help = false
@@ -21,7 +20,6 @@ fn open_help() {
 }
 
 fn press_key(event: KeyEvent) {
-  if event.key == "Escape" { sketching.cancel() }
   command = @listener.press(event, help.commands) else return
   if event.repeat { return }
   match command {
@@ -33,11 +31,7 @@ fn press_key(event: KeyEvent) {
 }
 
 view Page() {
-  <div
-    class="game"
-    on.keydown={press_key(event)}
-    on.pointerdown={sketching.cancel_if_pinching(event)}
-  >
+  <div class="game" on.keydown={press_key(event)}>
     <header>
       <h1><Icon name={icons.wind}/>"Where the Gust Came From"</h1>
       <Progress/>

@@ -1,86 +1,60 @@
 // The browser's slider moves as soon as a finger lands on it, and may go on moving once the page
 // has begun to scroll. This one waits to see what the finger means.
-import browser
-import ./moving
+import ./dragging { Handle }
 
 // A finger that has gone further than this, and more across than up or down, isn't scrolling.
 const wobble = 6.0
 
-// `start` is the notch from before the press, and `waiting` one that hasn't been passed on yet.
-data Grip { press: PointerEvent, start: Int, is_sliding: Bool, waiting: Int? = none }
+pub view Slider(handle: Handle, notch: Int, on.slide: Int, ...input) {
+  live grip = dragging.grip_on(handle)
 
-// With `puts_back`, a drag that's interrupted, even by Escape, goes back to its start.
-pub view Slider(notch: Int, on.slide: Int, puts_back: Bool = false, ...input) {
-  var grip: Grip? = none
+  // The notch that's under a finger, until it lifts or sets off.
+  var waiting: Int? = none
 
-  // Only a new element makes the browser forget a drag that it has begun.
+  // The browser follows this press until it's let go here, or the element is replaced.
+  var followed: PointerEvent? = none
   var replacements = 0
   var needs_focus = false
 
-  fn replace_element(after: PointerEvent) {
-    @replacements += 1
-    @needs_focus = not after.touch
-  }
-
   fn press(event: PointerEvent) {
     if event.button != 0 { return }
-    if moving.is_extra_finger(event) { return replace_element(event) }
-    moving.begin_drag(event)
-    @grip = Grip { press: event, start: notch, is_sliding: not event.touch }
+    @followed = event
+    @waiting = none
+    dragging.begin(handle, event)
   }
 
   fn slide_to(value: Int) {
-    if edit @grip is some(held) and not held.is_sliding {
-      held.waiting = value
+    if @grip is some(grip) and grip.press.touch and not grip.has_set_off {
+      @waiting = value
     } else {
       on.slide(value)
     }
   }
 
   fn begin_sliding() {
-    held = @grip else return
-    @grip = Grip { ..held, is_sliding: true, waiting: none }
-    if held.waiting is some(value) { on.slide(value) }
+    dragging.set_off(handle)
+    if @waiting.take() is some(value) { on.slide(value) }
   }
 
   fn follow(event: PointerEvent) {
-    from = @grip?.press else return
+    from = dragging.follow(handle, event)?.press else return
     (across, down) = (event.client_x - from.client_x, event.client_y - from.client_y)
-    if event.id == from.id and across.abs() > max(down.abs(), wobble) { begin_sliding() }
+    if across.abs() > max(down.abs(), wobble) { begin_sliding() }
   }
 
   fn release() {
-    begin_sliding()
-    @grip = none
+    if @grip is not none { begin_sliding() }
+    dragging.free(handle)
+    @followed = none
   }
 
-  fn interrupt() {
-    held = @grip.take() else return
-    if puts_back and moving.is_dragging(held.press.id) { on.slide(held.start) }
-    moving.end_drag(held.press.id)
-    replace_element(held.press)
-  }
+  // The browser has to stop following a press that got no grip, or has lost it.
+  task replace_element {
+    run while @followed is some(event) and @grip?.press.id != event.id
 
-  // The drag can end with no word to this element, and then stays where it had got to.
-  task let_go {
-    run while @grip is some(held) and not moving.is_dragging(held.press.id)
-
-    interrupt()
-  }
-
-  // A second finger, wherever it is, makes this a pinch.
-  task hear_second_finger {
-    run while @grip is some(held) and held.press.touch
-
-    window.on_pointerdown(_ => interrupt(), capture: true)
-    await sleep(forever)
-  }
-
-  task hear_escape {
-    run while puts_back and @grip is not none
-
-    await Window.wait_for_key("Escape")
-    interrupt()
+    @needs_focus = not event.touch
+    @replacements += 1
+    @followed = none
   }
 
   <input
@@ -91,7 +65,7 @@ pub view Slider(notch: Int, on.slide: Int, puts_back: Bool = false, ...input) {
     on.pointerdown={press(event)}
     on.pointermove={follow(event)}
     on.pointerup={release()}
-    on.pointercancel={interrupt()}
+    on.pointercancel={dragging.interrupt(handle)}
     on.input={slide_to(value)}
     ...
   />

@@ -37,6 +37,7 @@ pub view Timeline() {
       }
       if game.round.is_revealed() { <HiddenMarks/> }
       <Slider
+        handle={:clock}
         aria-label="Time"
         aria-valuetext="{words.tenths(clock.now)} seconds"
         min={@earliest}

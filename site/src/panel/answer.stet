@@ -74,13 +74,13 @@ view Direction() {
         <Icon name={icons.rotate_ccw}/>
       </button>
       <Slider
+        handle={:arrow_slider}
         aria-label="Wind from"
         aria-valuetext={@arrow.map(bearing => words.wind(bearing)) else "not drawn"}
         min={if @arrow is none { undrawn } else { 0 }}
         max="359"
         disabled={@is_locked}
         notch={@arrow else undrawn}
-        puts_back
         on.slide={aim(Bearing.of(value))}
       />
       <button class="icon" aria-label="Turn clockwise" disabled={@is_locked} on.click={nudge(1)}>

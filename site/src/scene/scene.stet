@@ -1,5 +1,6 @@
 // The hillside. The land is a picture of its own, so that a turning rotor doesn't repaint it.
 import ../clock
+import ../dragging
 import ../game
 import ../rules/score { Pick }
 import ../solving
@@ -34,7 +35,7 @@ pub view Scene() {
       on.pointerdown={sketching.press(event)}
       on.pointermove={sketching.drag(event)}
       on.pointerup={sketching.release(event)}
-      on.pointercancel={sketching.cancel()}
+      on.pointercancel={dragging.interrupt(:hill)}
     >
       <clipPath id="hill">
         <path d={frame.hill} transform="translate({-game.pan.east} {-game.pan.south})"/>

@@ -1,5 +1,4 @@
-// What a press of the pointer on the hillside means: a drag draws or slides the arrow, and a tap
-// picks.
+// The line from where a pointer came down on the hill to where it is now.
 import ../rules/compass { Bearing }
 import ../rules/score { Pick }
 import ../rules/turbine { Turbine }
@@ -12,22 +11,17 @@ const shortest_arrow = 36.0
 const reach = 90.0
 const half_tower = 30.0
 
-// `touched` is the hidden turbine that the stroke began on.
-pub data Stroke { pointer: Int, from: Point, to: Point, touched: Pick?, is_drag: Bool = false }
+pub data Stroke { from: Point, to: Point }
 
 pub fn Stroke.length(self) -> F64 { (@to.x - @from.x).hypot(@to.y - @from.y) }
 
 // Returns the bearing of the wind that's been drawn, unless the stroke is too short to have one.
-pub fn Stroke.extend(edit self, to: Point) -> Bearing? {
-  @to = to
+pub fn Stroke.bearing(self) -> Bearing? {
   if @length() < shortest_arrow { return none }
-  @is_drag = true
   compass.source_of(@to.x - @from.x, @to.y - @from.y)
 }
 
-pub fn Stroke.tapped(self, hidden: [Turbine]) -> Pick? {
-  if @is_drag { return none }
-  if @touched is not none { return @touched }
+pub fn Stroke.nearest(self, hidden: [Turbine]) -> Pick? {
   distances = hidden.map(
     turbine => (F64(turbine.spot.x) - @to.x).hypot(F64(turbine.spot.y) - half_tower - @to.y)
   )
