@@ -38,10 +38,3 @@
 .mark.raised::after { top: 100% }
 .mark.passed { opacity: 1 }
 .lettered { --weight: #b9cbd6; border-radius: 5px }
-
-@media (width < 640px) {
-  .timeline { gap: 0.5rem; padding: 0.2rem 0.6rem }
-  .track { height: 3rem }
-  .clock { width: 2.8rem }
-  .mark { width: 0.95rem; font-size: 0.65rem; line-height: 0.95rem }
-}

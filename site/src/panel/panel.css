@@ -23,14 +23,3 @@ p { margin: 0 }
 .delays li { display: flex; align-items: end; gap: 0.3rem; margin: 0; font-size: 0.8rem; line-height: 1.3 }
 .delays svg { width: 2.1rem }
 .delays b { display: block; font-size: 0.95rem; color: var(--weight) }
-
-/* On a phone, the button that sets the wind going stays in reach. */
-@media (width < 640px) {
-  .panel { padding: 1rem }
-  .cue { position: sticky; bottom: 0.75rem; box-shadow: 0 0 0 0.75rem var(--paper) }
-}
-
-/* Below the hill, the panel scrolls with the page. */
-@media (width < 640px) and (height > 360px), (width < 560px) {
-  .panel { overflow: visible }
-}

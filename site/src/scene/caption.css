@@ -21,7 +21,3 @@
 .for-knot { --tone: var(--clue) }
 .for-knot::before { box-shadow: 0 0 0 1px var(--ink) }
 .wide-only { font-weight: 400 }
-
-@media (width < 640px), (height < 520px) {
-  .caption { top: 0.25rem; font-size: 0.7rem }
-}

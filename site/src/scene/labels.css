@@ -27,7 +27,3 @@ text {
   from { opacity: 1 }
   to { transform: scale(5); stroke-width: 0.3 }
 }
-
-@media (width < 640px), (height < 520px) {
-  .label { transform: scale(1.5) }
-}

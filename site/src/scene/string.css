@@ -7,8 +7,3 @@ path, circle { fill: none; stroke-linecap: round; stroke-linejoin: round; pointe
 .knot-line .casing { stroke-width: 11 }
 .knot-line .core { stroke-width: 8 }
 .knot circle { fill: var(--clue); stroke: var(--ink); stroke-width: 2 }
-
-/* They grow with the labels. */
-@media (width < 640px), (height < 520px) {
-  .sign { transform: scale(1.5) }
-}
