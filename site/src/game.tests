@@ -91,7 +91,7 @@ test "the last answer on a cached page is replayed before the summary" {
   expect tab.is_visible("See how you did")
 }
 
-// The last release saved just one walk, under another name.
+// Before there was a logbook, a tab saved just one walk, under another name.
 type Save = logbook | single_walk
 
 fn open_with_save(address: Str, save: Save, text: Str) -> BrowserTab {

@@ -15,7 +15,7 @@ with test_tabs
 
 // There are few walks, so that one is often left and come back to.
 type Link = Int where 1 <= it <= 3
-type Move = stay | reload | follow_link | glance_at_link | wake_earlier_page
+type Step = stay | reload | follow_link | glance_at_link | wake_earlier_page
 
 fn expect_points(tab: BrowserTab, number: Link, guesses: [Guess]) {
   var expected = List.filled(5, Text("·"))
@@ -42,7 +42,7 @@ fn fiddle(tab: BrowserTab, edit rng: Rng) {
   }
 }
 
-// Each outing is a dozen random moves, with an answer after each. A page test is too slow for the
+// Each outing is a dozen random steps, with an answer after each. A page test is too slow for the
 // hundreds of runs that a parameter would bring.
 test "no way of moving between walks loses or changes an answer" {
   set_time_limit(120s)
@@ -59,8 +59,8 @@ test "no way of moving between walks loses or changes an answer" {
       expect not draft_on(tab).is_empty()
     }
 
-    move = Move.all[rng.below(Move.all.size)]
-    match move {
+    step = Step.all[rng.below(Step.all.size)]
+    match step {
       :stay | :wake_earlier_page => {}
       :reload => tab.reload()
       :follow_link => {
@@ -79,7 +79,7 @@ test "no way of moving between walks loses or changes an answer" {
     if guesses.size == 5 { continue }
     locked = locked_arrow(tab)
     var guess = Guess { bearing: locked else rng.below(360), pick: rng.below(3) }
-    if move == :wake_earlier_page {
+    if step == :wake_earlier_page {
       (saves, given_then) = history[rng.below(history.size)]
       guess.bearing = answer_on_cached_page(tab, saves, rng.below(360), words.letter(guess.pick))
 

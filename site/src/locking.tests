@@ -79,7 +79,7 @@ test "the lock and the pick outlast watching again, a reload, a link and Back" {
 }
 
 // How far the earlier page had got with an arrow from 200° before it was woken.
-type Attempt = turn | lock | pick | reveal_front
+type Progress = turn | lock | pick | reveal_front
 
 test "a page that was left before the lock can't lock another arrow" {
   tab = open_question(7, :meadow)
@@ -90,19 +90,19 @@ test "a page that was left before the lock can't lock another arrow" {
   lock(tab, 130)
   tab.click("Turbine B")
 
-  attempts = Attempt.all[..=Int(each(Attempt.all))]
+  steps = Progress.all[..=Int(each(Progress.all))]
   wake_cached_page(tab, earlier, () => {
-    for attempt in attempts[..attempts.size - 1] { try_for_200(tab, attempt) }
+    for step in steps[..steps.size - 1] { try_for_200(tab, step) }
   })
 
-  try_for_200(tab, attempts[attempts.size - 1])
+  try_for_200(tab, steps[steps.size - 1])
   expect_locked(tab, 130, ["B"])
   tab.click("Reveal the front")
   expect tab.is_visible("You drew 130°, which is 122° off")
 }
 
-fn try_for_200(tab: BrowserTab, attempt: Attempt) {
-  match attempt {
+fn try_for_200(tab: BrowserTab, step: Progress) {
+  match step {
     :turn => tab.type("Wind from", "200")
     :lock => tab.click("Lock in the arrow")
     :pick => tab.click("Turbine A")
@@ -130,7 +130,7 @@ test "an arrow stays locked when nothing can be saved" {
   expect_locked(tab, 120, ["B"])
 }
 
-type Move =
+type Step =
   | slide
   | turn
   | drag
@@ -145,9 +145,9 @@ fn click_if_enabled(tab: BrowserTab, target: Str) {
   if not tab.is_disabled(target) { tab.click(target) }
 }
 
-fn make(tab: BrowserTab, move: Move, edit rng: Rng) {
+fn take_step(tab: BrowserTab, step: Step, edit rng: Rng) {
   (x, y) = (200 + rng.below(600), 150 + rng.below(400))
-  match move {
+  match step {
     :slide => if not tab.is_disabled("Wind from") { tab.type("Wind from", "{rng.below(360)}") }
     :turn => click_if_enabled(tab, "Turn clockwise")
     :drag => drag_on_hill(tab, (500, 100), (x, y))
@@ -168,7 +168,7 @@ fn shows_a_letter(tab: BrowserTab) -> Bool {
   tab.texts(css("text, b, span")).has("A") or tab.count(css("option[value='A']")) > 0
 }
 
-// Each outing makes random moves until the front is revealed. A page test is too slow for the
+// Each outing takes random steps until the front is revealed. A page test is too slow for the
 // hundreds of runs that a parameter would bring.
 test "the arrow that's scored is the one that was drawn when a hidden turbine first showed" {
   set_time_limit(120s)
@@ -182,7 +182,7 @@ test "the arrow that's scored is the one that was drawn when a hidden turbine fi
     }
 
     if drawn is some(bearing) { expect tab.value("Wind from") == bearing }
-    make(tab, Move.all[rng.below(Move.all.size)], edit rng)
+    take_step(tab, Step.all[rng.below(Step.all.size)], edit rng)
   }
 
   expect tab.has_text(css(".verdict"), "You drew {drawn else "nothing"}°")

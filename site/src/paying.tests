@@ -117,11 +117,11 @@ test "an answer and a lock from before there were clues come back with none" {
   expect tab.texts(css(".progress li")) == ["90", "100", "·", "·", "·"]
 }
 
-type Move = take_clue | aim | go_on | watch_again | reload | glance_at_link | wake_earlier_page
+type Step = take_clue | aim | go_on | watch_again | reload | glance_at_link | wake_earlier_page
 
 // Old Iron's wind is from 14°, and C wakes first, so this only ever gives the right answer.
-fn make(tab: BrowserTab, move: Move, history: [Saves], edit rng: Rng) {
-  match move {
+fn take_step(tab: BrowserTab, step: Step, history: [Saves], edit rng: Rng) {
+  match step {
     :take_clue => if offer(tab) is not none { take_clues(tab, 1) }
     :aim => if tab.is_enabled("Wind from") { tab.type("Wind from", "{12 + rng.below(5)}") }
     :go_on => {
@@ -140,7 +140,7 @@ fn make(tab: BrowserTab, move: Move, history: [Saves], edit rng: Rng) {
   }
 }
 
-// Each outing makes random moves until the front is revealed. A page test is too slow for the
+// Each outing takes random steps until the front is revealed. A page test is too slow for the
 // hundreds of runs that a parameter would bring.
 test "the clues that are paid for are just those that were ever on the page" {
   set_time_limit(120s)
@@ -150,7 +150,7 @@ test "the clues that are paid for are just those that were ever on the page" {
   while tab.count(css(".verdict")) == 0 {
     reach_question(tab)
     history.push(saves_of(tab))
-    make(tab, Move.all[rng.below(Move.all.size)], history, edit rng)
+    take_step(tab, Step.all[rng.below(Step.all.size)], history, edit rng)
     for title in clues_shown(tab) { seen.add(title) }
   }
 

@@ -8,8 +8,8 @@ import ./scrolling
 pub var shows_working = false
 var prefers_arrivals = true
 
-pub live readings = workings.readings_of(game.farm)
-pub live working = Working.of(@readings)
+pub live shown_starts = workings.shown_starts_of(game.farm)
+pub live working = Working.of(@shown_starts)
 pub live taken_clues = game.walk.clues_on(game.hillside)
 pub live shown_clues = game.walk.clues_shown(game.hillside, @shows_working)
 pub live shows_arrivals = @prefers_arrivals and @shown_clues.has(:arrivals)

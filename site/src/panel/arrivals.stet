@@ -8,7 +8,7 @@ data Row { number: Int, start: Int, delay: Int, arrival: Int }
 Row is fields.Fields
 
 pub view Arrivals() {
-  live rows = solving.readings.map(it => Row {
+  live rows = solving.shown_starts.map(it => Row {
     number: it.number,
     start: it.start,
     delay: it.turbine.weight.delay,

@@ -1,7 +1,7 @@
 // The next clue with its price, and what those that have been taken say.
 import icons { Icon }
 import ../rules/clues { Clue }
-import ../rules/working { Reading, Working }
+import ../rules/working { ShownStart, Working }
 import ../solving
 import ../words
 import ./arrivals { Arrivals }
@@ -18,6 +18,8 @@ pub view Clues() {
   </div>
 }
 
+// The button stays to offer the next clue. Stet and double_press.stet both count two quick presses
+// on one control as two, so without this a double click would buy two clues.
 fn buy(clue: Clue, event: PointerEvent) {
   if event.click_count < 2 { solving.take_clue(clue) }
 }
@@ -51,12 +53,12 @@ fn sentence(clue: Clue, working: Working) -> Text {
   }
 }
 
-fn named(reading: Reading) -> Text {
-  "turbine {reading.number} at {words.tenths(reading.arrival())} s"
+fn named(shown: ShownStart) -> Text {
+  "turbine {shown.number} at {words.tenths(shown.arrival())} s"
 }
 
 // A table isn't announced well, so its arrivals are read out as a list.
 fn spoken(clue: Clue) -> Text {
   if clue != :arrivals { return sentence(clue, solving.working) }
-  "The wind reached {solving.readings.map(named).join(", ")}."
+  "The wind reached {solving.shown_starts.map(named).join(", ")}."
 }

@@ -6,7 +6,7 @@ import ../words
 
 pub view Gauge(miss: Turn) {
   live pulled = pull.pull_of(game.farm)
-  live in_all = @pulled.shape + @pulled.weight
+  live in_all = @pulled.shape + @pulled.delays
   live span = max(max(30, miss.abs()), max(@pulled.shape.abs(), @in_all.abs()))
 
   <div class="gauge">
@@ -19,7 +19,7 @@ pub view Gauge(miss: Turn) {
           class="delayed"
           label="Slow starters"
           from={@pulled.shape}
-          turn={@pulled.weight}
+          turn={@pulled.delays}
           span={@span}
         />
       }

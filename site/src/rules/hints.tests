@@ -72,7 +72,7 @@ fn points_by_eye(farm: Farm) -> Int {
   pulled = pull.pull_of(farm)
   points_for(
     farm,
-    compass.turned(compass.turned(farm.front.bearing(), pulled.shape), pulled.weight),
+    compass.turned(compass.turned(farm.front.bearing(), pulled.shape), pulled.delays),
   )
 }
 

@@ -50,7 +50,7 @@ test "every farm suits its hillside, and the last three pull at least 18°" {
     // Planting goes by `pull_of` too, so that's checked here. Each figure is the difference of two
     // bearings in whole degrees, and so may be a degree from the exact angle.
     expect F64(pulled.shape).is_near(plain_pull(farm, has_delays: false), 1.0)
-    expect F64(pulled.shape + pulled.weight).is_near(plain_pull(farm, has_delays: true), 1.0)
+    expect F64(pulled.shape + pulled.delays).is_near(plain_pull(farm, has_delays: true), 1.0)
   }
 }
 

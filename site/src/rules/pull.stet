@@ -8,16 +8,16 @@ import ./farm { Farm }
 import ./score
 import ./turbine { Turbine }
 
-// `shape` turns the true wind to where the layout alone makes it seem, and `weight` is the further
-// turn that the delays add.
-pub data Pull { shape: Turn, weight: Turn }
+// `shape` turns the true wind to where the layout alone makes it seem, and `delays` is the further
+// turn that slow starters add.
+pub data Pull { shape: Turn, delays: Turn }
 
 pub fn pull_of(farm: Farm) -> Pull {
   by_shape = early_to_late(farm.seen, turbine => farm.front.reaches(turbine.spot))
   by_starts = early_to_late(farm.seen, turbine => turbine.start(farm.front))
   Pull {
     shape: compass.turn_between(farm.front.bearing(), by_shape),
-    weight: compass.turn_between(by_shape, by_starts),
+    delays: compass.turn_between(by_shape, by_starts),
   }
 }
 

@@ -14,7 +14,8 @@ const hush = 1_500_000
 // turbines.
 pub type Phase = still | watching | aiming | picking | revealed(Guess)
 
-// An answer that hasn't been handed in. One from an earlier release may have a pick and no lock.
+// An answer that hasn't been handed in. One that was saved before the game had locks may have a
+// pick and no lock.
 pub data Draft { arrow: Bearing?, pick: Pick?, is_locked: Bool = false }
 pub Draft is Json
 

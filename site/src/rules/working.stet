@@ -10,9 +10,9 @@ import ./starts { nearest_tenth, tenth }
 import ./turbine { Turbine }
 
 // A turbine in view as a player sees it: with its number, and its start rounded to a tenth.
-pub data Reading { number: Int, turbine: Turbine, start: Int }
+pub data ShownStart { number: Int, turbine: Turbine, start: Int }
 
-pub fn readings_of(farm: Farm) -> List<Reading> {
+pub fn shown_starts_of(farm: Farm) -> List<ShownStart> {
   claim result.size == farm.seen.size
   claim every i, start in starts.seen_in_order(farm) {
     result[i].number == i + 1
@@ -21,48 +21,50 @@ pub fn readings_of(farm: Farm) -> List<Reading> {
   }
 
   in_order = starts.seen_in_order(farm)
-  List.filled_by(in_order.size, i => Reading {
+  List.filled_by(in_order.size, i => ShownStart {
     number: i + 1,
     turbine: in_order[i].turbine,
     start: nearest_tenth(in_order[i].time) * tenth,
   })
 }
 
-pub fn Reading.arrival(self) -> Int {
+pub fn ShownStart.arrival(self) -> Int {
   claim result + @turbine.weight.delay == @start
 
   @start - @turbine.weight.delay
 }
 
 // The string runs from `early` to `late`.
-pub data Working { early: Reading, late: Reading, witness: Reading }
+pub data Working { early: ShownStart, late: ShownStart, witness: ShownStart }
 
 // Of several that tie, `min_by` and `max_by` give the first, which has the lowest number.
-pub fn Working.of(readings: [Reading]) -> Working {
-  require not readings.is_empty()
-  require every i, reading in readings { reading.number == i + 1 }
-  claim readings.has(result.early) and readings.has(result.late) and readings.has(result.witness)
-  claim every other in readings {
+pub fn Working.of(shown_starts: [ShownStart]) -> Working {
+  require not shown_starts.is_empty()
+  require every i, shown in shown_starts { shown.number == i + 1 }
+  claim shown_starts.has(result.early)
+    and shown_starts.has(result.late)
+    and shown_starts.has(result.witness)
+  claim every other in shown_starts {
     (result.early.arrival(), result.early.number) <= (other.arrival(), other.number)
   }
 
-  claim every other in readings {
+  claim every other in shown_starts {
     (other.arrival(), result.late.number) <= (result.late.arrival(), other.number)
   }
 
-  claim every other in readings {
+  claim every other in shown_starts {
     (offset(result.early, result.late, other), result.witness.number)
       <= (offset(result.early, result.late, result.witness), other.number)
   }
 
-  early = readings.min_by(it => it.arrival()) else panic("no turbine is in view")
-  late = readings.max_by(it => it.arrival()) else panic("no turbine is in view")
-  witness = readings.max_by(it => offset(early, late, it)) else panic("no turbine is in view")
+  early = shown_starts.min_by(it => it.arrival()) else panic("no turbine is in view")
+  late = shown_starts.max_by(it => it.arrival()) else panic("no turbine is in view")
+  witness = shown_starts.max_by(it => offset(early, late, it)) else panic("no turbine is in view")
   Working { early, late, witness }
 }
 
 // How far a turbine is from the string's line, times the string's length.
-fn offset(early: Reading, late: Reading, other: Reading) -> Int {
+fn offset(early: ShownStart, late: ShownStart, other: ShownStart) -> Int {
   layout.doubled_area(early.turbine.spot, late.turbine.spot, other.turbine.spot).abs()
 }
 
@@ -114,8 +116,8 @@ pub proof fn clues_tell_only_what_is_shown(one: Farm, other: Farm) {
       and nearest_tenth(start.time) == nearest_tenth(others[i].time)
   }
 
-  claim readings_of(one) == readings_of(other)
-  claim Working.of(readings_of(one)) == Working.of(readings_of(other))
+  claim shown_starts_of(one) == shown_starts_of(other)
+  claim Working.of(shown_starts_of(one)) == Working.of(shown_starts_of(other))
 }
 
 // The method itself is exact, so only rounding can put it out. If the three arrivals are a front's

@@ -3,7 +3,7 @@ import ./planting { plant, walk_count }
 import ./samples { turbine_at }
 
 fn arrivals_on(number: Int, hillside: Hillside) -> List<Int> {
-  readings_of(plant(number, hillside)).map(reading => reading.arrival() / tenth)
+  shown_starts_of(plant(number, hillside)).map(shown => shown.arrival() / tenth)
 }
 
 // The string's ends, the witness, the knot's percent and the wind.
@@ -18,7 +18,7 @@ fn figures(working: Working) -> List<Int> {
 }
 
 fn figures_on(number: Int, hillside: Hillside) -> List<Int> {
-  figures(Working.of(readings_of(plant(number, hillside))))
+  figures(Working.of(shown_starts_of(plant(number, hillside))))
 }
 
 test "an arrival is the shown start less the delay, and may be negative" {
@@ -45,16 +45,16 @@ test "a tie for either end of the string goes to the lower number" {
 test "a tie for the witness goes to the lower number, and half a percent rounds up" {
   side = each(200, -200)
   working = Working.of([
-    Reading { number: 1, turbine: turbine_at(100, 300), start: 0 },
-    Reading { number: 2, turbine: turbine_at(200, 300 + side), start: tenth },
-    Reading { number: 3, turbine: turbine_at(500, 300 - side), start: 4 * tenth },
-    Reading { number: 4, turbine: turbine_at(900, 300), start: 8 * tenth },
+    ShownStart { number: 1, turbine: turbine_at(100, 300), start: 0 },
+    ShownStart { number: 2, turbine: turbine_at(200, 300 + side), start: tenth },
+    ShownStart { number: 3, turbine: turbine_at(500, 300 - side), start: 4 * tenth },
+    ShownStart { number: 4, turbine: turbine_at(900, 300), start: 8 * tenth },
   ])
   expect figures(working) == [1, 4, 2, 13, 270] and working.knot() == (200.0, 300.0)
 }
 
-// The same figures from the ticket's words, in floats, and with nothing from working.stet. The wind
-// is that of the one front which fits the three arrivals, so it doesn't go by the knot.
+// The same figures as README.md describes them, in floats, and with nothing from working.stet. The
+// wind is that of the one front which fits the three arrivals, so it doesn't go by the knot.
 fn plain_figures(farm: Farm) -> List<Int> {
   seen = farm.seen.sorted_by(turbine => turbine.start(farm.front))
   arrivals = seen.map(turbine => {
@@ -101,7 +101,7 @@ test "every farm of every walk has a working, whose wind is at most 5° out" {
   var worst = 0, costly = 0
   for number in 1..=walk_count {
     farm = plant(number, hillside)
-    working = Working.of(readings_of(farm))
+    working = Working.of(shown_starts_of(farm))
     expect figures(working) == plain_figures(farm)
     miss = compass.turn_between(farm.front.bearing(), working.wind()).abs()
     worst = max(worst, miss)

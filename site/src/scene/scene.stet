@@ -75,7 +75,7 @@ view SeenLabels() {
     <labels.SeenLabel
       start={start}
       order={i + 1}
-      arrival={if solving.shows_arrivals { solving.readings[i].arrival() } else { none }}
+      arrival={if solving.shows_arrivals { solving.shown_starts[i].arrival() } else { none }}
       is_turning={game.round.is_turning(start.turbine)}
     />
   }
